@@ -1,0 +1,107 @@
+// Looks ahead through a batch, so that giving one ride the first driver in line can't strand
+// another.
+//
+// Demands are promised a vehicle in order of importance. A promise isn't tied to one driver: it
+// moves along a chain of stand-ins whenever that frees a driver for someone else (an augmenting
+// path in a bipartite matching). Drivers and demands are named by their positions in the two lists.
+import ./ids { DriverId }
+import ./vehicles { Kind }
+
+// A waiting driver, as one batch sees them.
+pub data Candidate { id: DriverId, vehicle: Kind }
+
+pub data Demand { needs: Kind, refused_by: Set<DriverId> = Set() }
+
+type Slot = idle | promised(demand: Size) | taken
+
+pub type Matching {
+  line: [Candidate],
+  demands: [Demand],
+  slots: List<Slot>,
+  // For each promised driver, the spare driver who could take the promise over, if there is one.
+  // Following these always ends at an idle driver.
+  stand_ins: List<Size?>,
+}
+
+pub fn Matching.new(line: [Candidate], demands: [Demand]) -> Matching {
+  Matching {
+    line,
+    demands,
+    slots: List.filled(line.size, :idle),
+    stand_ins: List.filled(line.size, none),
+  }
+}
+
+// Whether this driver is still there, and every promise could be kept without them.
+pub fn Matching.can_spare(self, driver: Size) -> Bool {
+  @slots[driver] is :idle or @stand_ins[driver] is not none
+}
+
+// Promises the demand a vehicle, unless that would break an earlier promise.
+pub fn Matching.try_promise(edit self, demand: Size) {
+  wanted = @demands[demand]
+  for driver, candidate in @line {
+    if @can_spare(driver)
+        and candidate.vehicle.can_serve(wanted.needs)
+        and not wanted.refused_by.has(candidate.id) {
+      return @reassign(driver, :promised(demand))
+    }
+  }
+}
+
+// Withdraws the demand's promise, so that its driver can be chosen from all who can be spared.
+// Returns false if it had no promise.
+pub fn Matching.release(edit self, demand: Size) -> Bool {
+  driver = @slots.find(:promised(demand)) else return false
+  @slots[driver] = :idle
+  @find_stand_ins()
+  true
+}
+
+// Takes a driver out of the batch.
+pub fn Matching.remove_driver(edit self, driver: Size) {
+  require @can_spare(driver)
+
+  @reassign(driver, :taken)
+}
+
+// Gives a spare driver a new role, and hands any promise of theirs down the chain of stand-ins.
+fn Matching.reassign(edit self, driver: Size, role: Slot) {
+  var at = driver
+  var displaced = replace(edit @slots[at], role)
+  while displaced is not :idle {
+    at = @stand_ins[at] else panic("a spare driver is idle or has a stand-in")
+    displaced = replace(edit @slots[at], displaced)
+  }
+
+  @find_stand_ins()
+}
+
+// Searches outward from the idle drivers. The promises are grouped by what they need, so that a
+// driver either covers a promise or has refused it, and the search is linear in drivers and
+// refusals.
+fn Matching.find_stand_ins(edit self) {
+  var spare = List<Size>(), uncovered = Map<Kind, List<(Size, Size)>>()
+  for driver, slot in @slots {
+    @stand_ins[driver] = none
+    match slot {
+      :idle => spare.push(driver)
+      :promised(demand) =>
+        uncovered.get_or_insert(@demands[demand].needs, []).push((driver, demand))
+      :taken => {}
+    }
+  }
+
+  while spare.pop() is some(stand_in) {
+    candidate = @line[stand_in]
+    for needs, edit promises in uncovered {
+      if not candidate.vehicle.can_serve(needs) { continue }
+      promises.retain(((driver, demand)) => {
+        if @demands[demand].refused_by.has(candidate.id) { return true }
+        @stand_ins[driver] = stand_in
+        spare.push(driver)
+        false
+      })
+    }
+  }
+}
