@@ -1,23 +1,57 @@
 // The queue of one airport, which is the library's way in. It reads no clock and does no input or
 // output, so the same calls always give the same answers. A call that fails changes nothing.
-import ./ids { DriverId }
+import ./batch
+import ./ids { DriverId, RequestId }
+import ./matching { Candidate, Demand }
 import ./vehicles { Kind }
 
 pub table Rejection | message: Str {
   already_here      | "the driver already holds a place"
   unknown_driver    | "the driver holds no place"
+  duplicate_request | "a request with that id is already in progress"
 }
 
 pub data Driver {
   vehicle: Kind,
   place: Int,  // Like a numbered ticket: the lowest is first, and no number is given out twice.
+  ride: RequestId? = none,  // A driver keeps their place until this ride is over.
 }
 
-pub type Queue { pub readonly drivers: Map<DriverId, Driver> = Map(), next_place: Int = 1 }
+pub data Ride {
+  needs: Kind,
+  number: Int,  // Older requests have lower numbers.
+  refused_by: Set<DriverId> = Set(),
+  driver: DriverId? = none,
+}
+
+pub data Offer { request: RequestId, driver: DriverId }
+
+// What came of one batch. The unserved requests stay open for the next.
+pub data Dispatch { offers: List<Offer>, unserved: List<RequestId> }
+
+pub type Queue {
+  pub readonly drivers: Map<DriverId, Driver> = Map(),
+  pub readonly rides: Map<RequestId, Ride> = Map(),
+  next_place: Int = 1,
+  next_ride: Int = 1,
+}
   claim every _, driver in @drivers { driver.place < @next_place }
   // No two drivers hold the same place.
   claim every a, first in @drivers {
     every b, second in @drivers { a == b or first.place != second.place }
+  }
+  // A ride and its driver name each other, so neither can have two of the other.
+  claim every id, driver in @drivers {
+    if driver.ride is some(request) { @rides.get(request) is some(ride) and ride.driver == id }
+  }
+  claim every request, ride in @rides {
+    if ride.driver is some(id) { @drivers.get(id) is some(driver) and driver.ride == request }
+  }
+  // A rider is only sent a vehicle that can carry them.
+  claim every _, ride in @rides {
+    if ride.driver is some(id) and @drivers.get(id) is some(driver) {
+      driver.vehicle.can_serve(ride.needs)
+    }
   }
 
 pub fn Queue.new() -> Queue { Queue {} }
@@ -30,7 +64,30 @@ spec fn only_changes(before: Queue, after: Queue, driver: DriverId) -> Bool {
 }
 
 // The drivers who are waiting for an offer, from the front of the line to the back.
-pub fn Queue.line(self) -> List<DriverId> { @drivers.keys().sorted_by(id => @drivers[id].place) }
+pub fn Queue.line(self) -> List<DriverId> {
+  claim every id in result { @drivers.get(id) is some(driver) and driver.ride is none }
+  claim every id, driver in @drivers {
+    if driver.ride is none { result.has(id) }
+  }
+
+  claim every i in 0..result.size {
+    every j in 0..i { @drivers[result[j]].place < @drivers[result[i]].place }
+  }
+
+  @drivers.keys().filter(id => @drivers[id].ride is none).sorted_by(id => @drivers[id].place)
+}
+
+// The requests that have no driver, in the order that they're served: those that need a large or
+// accessible vehicle and then the rest, with the oldest first in each group.
+pub fn Queue.open_requests(self) -> List<RequestId> {
+  claim every id in result { @rides.get(id) is some(ride) and ride.driver is none }
+  claim every i in 0..result.size {
+    every j in 0..i { result[j] != result[i] }
+  }
+
+  open = @rides.keys().filter(id => @rides[id].driver is none)
+  open.sorted_by(id => (@rides[id].needs is :standard, @rides[id].number))
+}
 
 // Puts a driver at the back of the line.
 pub fn Queue.arrive(edit self, driver: DriverId, vehicle: Kind) {
@@ -48,12 +105,71 @@ pub fn Queue.arrive(edit self, driver: DriverId, vehicle: Kind) {
   @next_place += 1
 }
 
-// Gives up a driver's place.
+// Gives up a driver's place. A ride that they held is open again, and counts as refused.
 pub fn Queue.leave(edit self, driver: DriverId) {
   claim succeeds == (old @drivers).has(driver)
   claim if fails { identical(self, old self) }
   claim only_changes(old self, self, driver) and not @drivers.has(driver)
 
-  if not @drivers.has(driver) { fail Rejection.unknown_driver }
-  @drivers.swap_remove(driver)
+  leaver = @drivers.swap_remove(driver) else fail Rejection.unknown_driver
+  if leaver.ride is some(request) { @rides[request].reopen(driver) }
+}
+
+fn Ride.reopen(edit self, refuser: DriverId) {
+  @driver = none
+  @refused_by.add(refuser)
+}
+
+// Adds a request to the next batch.
+pub fn Queue.request(edit self, request: RequestId, needs: Kind) {
+  claim fails == (old @rides).has(request)
+  claim if fails { identical(self, old self) }
+
+  if @rides.has(request) { fail Rejection.duplicate_request }
+  @rides[request] = Ride { needs, number: @next_ride }
+  @next_ride += 1
+}
+
+// Matches the open requests with the waiting drivers.
+pub fn Queue.dispatch(edit self) -> Dispatch {
+  requests = @open_requests()
+  line = @line().map(id => Candidate { id, vehicle: @drivers[id].vehicle })
+  demands =
+    requests.map(id => Demand { needs: @rides[id].needs, refused_by: @rides[id].refused_by })
+  plan = batch.plan(line, demands)
+  offers = plan.pairings.map(pairing => Offer {
+    request: requests[pairing.ride],
+    driver: line[pairing.driver].id,
+  })
+
+  @record(offers)
+  Dispatch { offers, unserved: @open_requests() }
+}
+
+spec fn Queue.can_offer(self, offer: Offer) -> Bool {
+  @drivers.get(offer.driver) is some(driver)
+    and driver.ride is none
+    and @rides.get(offer.request) is some(ride)
+    and ride.driver is none
+    and driver.vehicle.can_serve(ride.needs)
+    and not ride.refused_by.has(offer.driver)
+}
+
+spec fn are_apart(offers: [Offer]) -> Bool {
+  every i in 0..offers.size {
+    every j in 0..i {
+      offers[i].driver != offers[j].driver and offers[i].request != offers[j].request
+    }
+  }
+}
+
+fn Queue.record(edit self, offers: [Offer]) {
+  proved require are_apart(offers) and every offer in offers { @can_offer(offer) }
+
+  for at, offer in offers {
+    invariant every later in at..offers.size { @can_offer(offers[later]) }
+
+    @drivers[offer.driver].ride = offer.request
+    @rides[offer.request].driver = offer.driver
+  }
 }

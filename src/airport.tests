@@ -1,12 +1,20 @@
 const ann = DriverId("ann")
 const bob = DriverId("bob")
 const cy = DriverId("cy")
+const r1 = RequestId("r1")
+const r2 = RequestId("r2")
+const r3 = RequestId("r3")
 
-fn three_cars() -> Queue {
+// Ann, Bob and Cy arrive in that order, for as many vehicles as there are.
+fn queue_of(vehicles: [Kind]) -> Queue {
   var queue = Queue()
-  for driver in [ann, bob, cy] { queue.arrive(driver, :standard) }
+  for at, vehicle in vehicles { queue.arrive([ann, bob, cy][at], vehicle) }
   queue
 }
+
+fn three_cars() -> Queue { queue_of([:standard, :standard, :standard]) }
+
+fn offer(request: RequestId, driver: DriverId) -> Offer { Offer { request, driver } }
 
 test "drivers line up as they arrive, and one who comes back starts again" {
   var queue = three_cars()
@@ -20,4 +28,37 @@ test "drivers line up as they arrive, and one who comes back starts again" {
 test "a driver can't take a second place with another vehicle" {
   var queue = three_cars()
   expect queue.arrive(ann, :large) fails :already_here
+}
+
+test "the oldest request goes to the front of the line" {
+  var queue = three_cars()
+  for request in [r2, r1] { queue.request(request, :standard) }
+  expect queue.request(r1, :large) fails :duplicate_request
+  expect queue.dispatch().offers == [offer(r2, ann), offer(r1, bob)]
+  expect queue.line() == [cy]
+}
+
+test "a driver who serves every ride type still gets one offer" {
+  var queue = queue_of([:large_accessible])
+  queue.request(r1, :standard)
+  queue.request(r2, :accessible)
+  queue.request(r3, :large)
+  first = queue.dispatch()
+  expect first.offers == [offer(r2, ann)] and first.unserved == [r3, r1]
+  expect queue.dispatch().offers.is_empty()
+}
+
+test "the only accessible van is left for the rider who needs it" {
+  var queue = queue_of([:large_accessible, :large])
+  queue.request(r1, :large)
+  queue.request(r2, :accessible)
+  expect queue.dispatch().offers == [offer(r1, bob), offer(r2, ann)]
+}
+
+test "a ride whose driver leaves goes to the next" {
+  var queue = three_cars()
+  queue.request(r1, :standard)
+  _ = queue.dispatch()
+  queue.leave(ann)
+  expect queue.dispatch().offers == [offer(r1, bob)]
 }

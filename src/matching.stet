@@ -92,7 +92,7 @@ fn Matching.find_stand_ins(edit self) {
     }
   }
 
-  while spare.pop() is some(stand_in) {
+  while not uncovered.is_empty() and spare.pop() is some(stand_in) {
     candidate = @line[stand_in]
     for needs, edit promises in uncovered {
       if not candidate.vehicle.can_serve(needs) { continue }
@@ -103,5 +103,7 @@ fn Matching.find_stand_ins(edit self) {
         false
       })
     }
+
+    uncovered.retain((_, promises) => not promises.is_empty())
   }
 }
