@@ -3,17 +3,23 @@
 import ./batch
 import ./ids { DriverId, RequestId }
 import ./matching { Candidate, Demand }
+import ./policy { Policy }
 import ./vehicles { Kind }
 
 pub table Rejection | message: Str {
   already_here      | "the driver already holds a place"
   unknown_driver    | "the driver holds no place"
   duplicate_request | "a request with that id is already in progress"
+  unknown_request   | "no request with that id is in progress"
+  not_offered       | "the driver holds no offer for that request"
+  already_accepted  | "the driver has already accepted that request"
+  not_accepted      | "the driver hasn't accepted that request"
 }
 
 pub data Driver {
   vehicle: Kind,
   place: Int,  // Like a numbered ticket: the lowest is first, and no number is given out twice.
+  refusals: Size = 0,  // Counted since they took this place.
   ride: RequestId? = none,  // A driver keeps their place until this ride is over.
 }
 
@@ -22,6 +28,7 @@ pub data Ride {
   number: Int,  // Older requests have lower numbers.
   refused_by: Set<DriverId> = Set(),
   driver: DriverId? = none,
+  is_accepted: Bool = false,
 }
 
 pub data Offer { request: RequestId, driver: DriverId }
@@ -30,6 +37,7 @@ pub data Offer { request: RequestId, driver: DriverId }
 pub data Dispatch { offers: List<Offer>, unserved: List<RequestId> }
 
 pub type Queue {
+  pub readonly policy: Policy,
   pub readonly drivers: Map<DriverId, Driver> = Map(),
   pub readonly rides: Map<RequestId, Ride> = Map(),
   next_place: Int = 1,
@@ -47,6 +55,8 @@ pub type Queue {
   claim every request, ride in @rides {
     if ride.driver is some(id) { @drivers.get(id) is some(driver) and driver.ride == request }
   }
+  // A driver only loses their place by leaving, refusing or finishing a trip.
+  claim every method except [leave, refuse, finish] { keeps_places(old self, self) }
   // A rider is only sent a vehicle that can carry them.
   claim every _, ride in @rides {
     if ride.driver is some(id) and @drivers.get(id) is some(driver) {
@@ -54,7 +64,13 @@ pub type Queue {
     }
   }
 
-pub fn Queue.new() -> Queue { Queue {} }
+pub fn Queue.new(policy: Policy = Policy {}) -> Queue { Queue { policy } }
+
+spec fn keeps_places(before: Queue, after: Queue) -> Bool {
+  every id, was in before.drivers {
+    after.drivers.get(id) is some(driver) and driver.place == was.place
+  }
+}
 
 // Whether every driver but this one is just as they were.
 spec fn only_changes(before: Queue, after: Queue, driver: DriverId) -> Bool {
@@ -117,6 +133,7 @@ pub fn Queue.leave(edit self, driver: DriverId) {
 
 fn Ride.reopen(edit self, refuser: DriverId) {
   @driver = none
+  @is_accepted = false
   @refused_by.add(refuser)
 }
 
@@ -172,4 +189,64 @@ fn Queue.record(edit self, offers: [Offer]) {
     @drivers[offer.driver].ride = offer.request
     @rides[offer.request].driver = offer.driver
   }
+}
+
+// The ride that this driver has been offered, or has accepted. An answer names both, so that a late
+// one can't be taken for an answer to the driver's next offer.
+fn Queue.held_ride(self, driver: DriverId, request: RequestId) -> read Ride {
+  ride = @rides.get(request) else fail Rejection.unknown_request
+  if ride.driver != driver { fail Rejection.not_offered }
+  ride
+}
+
+pub fn Queue.accept(edit self, driver: DriverId, request: RequestId) {
+  claim if fails { identical(self, old self) }
+
+  if @held_ride(driver, request).is_accepted { fail Rejection.already_accepted }
+  @rides[request].is_accepted = true
+}
+
+pub type Penalty = keeps_place | sent_to_back
+
+// Turns an offer down. The request joins the next batch, and isn't offered to this driver again.
+pub fn Queue.refuse(edit self, driver: DriverId, request: RequestId) -> Penalty {
+  claim if fails { identical(self, old self) }
+  claim only_changes(old self, self, driver)
+
+  if @held_ride(driver, request).is_accepted { fail Rejection.already_accepted }
+  @rides[request].reopen(driver)
+  edit refuser = @drivers[driver]
+  if refuser.refusals < @policy.free_refusals {
+    refuser.refusals += 1
+    refuser.ride = none
+    return :keeps_place
+  }
+
+  refuser = Driver { vehicle: refuser.vehicle, place: @next_place }
+  @next_place += 1
+  :sent_to_back
+}
+
+// Withdraws a request for its rider. Returns the driver who held it, who is back in their old
+// place.
+pub fn Queue.cancel(edit self, request: RequestId) -> DriverId? {
+  claim succeeds == (old @rides).has(request) and not @rides.has(request)
+  claim if fails { identical(self, old self) }
+  claim every id, was in old @drivers {
+    @drivers.get(id) == if was.ride == request { Driver { ..was, ride: none } } else { was }
+  }
+
+  ride = @rides.swap_remove(request) else fail Rejection.unknown_request
+  if ride.driver is some(driver) { @drivers[driver].ride = none }
+  ride.driver
+}
+
+// Ends an accepted trip, and with it the driver's place.
+pub fn Queue.finish(edit self, driver: DriverId, request: RequestId) {
+  claim if fails { identical(self, old self) }
+  claim only_changes(old self, self, driver)
+
+  if not @held_ride(driver, request).is_accepted { fail Rejection.not_accepted }
+  @rides.swap_remove(request)
+  @drivers.swap_remove(driver)
 }

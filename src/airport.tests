@@ -62,3 +62,44 @@ test "a ride whose driver leaves goes to the next" {
   queue.leave(ann)
   expect queue.dispatch().offers == [offer(r1, bob)]
 }
+
+test "cancellations restore the line, in whichever order they come" {
+  var queue = queue_of([:standard, :standard])
+  for request in [r1, r2] { queue.request(request, :standard) }
+  _ = queue.dispatch()
+  queue.accept(ann, r1)
+  queue.arrive(cy, :standard)
+  for (request, driver) in each([(r1, ann), (r2, bob)], [(r2, bob), (r1, ann)]) {
+    expect queue.cancel(request) == driver
+  }
+
+  expect queue.line() == [ann, bob, cy]
+  expect queue.cancel(r1) fails :unknown_request
+}
+
+test "a first refusal is free, and a second costs the place" {
+  var queue = three_cars()
+  queue.request(r1, :standard)
+  _ = queue.dispatch()
+  expect queue.refuse(ann, r1) == :keeps_place
+  queue.request(r2, :standard)
+  expect queue.dispatch().offers == [offer(r1, bob), offer(r2, ann)]
+  expect queue.refuse(ann, r2) == :sent_to_back
+  expect queue.line() == [cy, ann]
+}
+
+test "an answer has to fit the offer that the driver holds" {
+  var queue = three_cars()
+  queue.request(r1, :standard)
+  expect queue.accept(ann, r1) fails :not_offered
+  _ = queue.dispatch()
+  expect queue.accept(bob, r1) fails :not_offered
+  expect queue.accept(ann, r2) fails :unknown_request
+  expect queue.finish(ann, r1) fails :not_accepted
+  queue.accept(ann, r1)
+  expect queue.refuse(ann, r1) fails :already_accepted
+  expect queue.arrive(ann, :standard) fails :already_here
+  queue.finish(ann, r1)
+  queue.arrive(ann, :standard)
+  expect queue.line() == [bob, cy, ann]
+}
