@@ -18,6 +18,7 @@ pub table Rejection | message: Str {
 
 pub data Driver {
   vehicle: Kind,
+  arrived: Moment,
   place: Int,  // Like a numbered ticket: the lowest is first, and no number is given out twice.
   refusals: Size = 0,  // Counted since they took this place.
   ride: RequestId? = none,  // A driver keeps their place until this ride is over.
@@ -25,6 +26,7 @@ pub data Driver {
 
 pub data Ride {
   needs: Kind,
+  requested: Moment,
   number: Int,  // Older requests have lower numbers.
   refused_by: Set<DriverId> = Set(),
   driver: DriverId? = none,
@@ -106,18 +108,18 @@ pub fn Queue.open_requests(self) -> List<RequestId> {
 }
 
 // Puts a driver at the back of the line.
-pub fn Queue.arrive(edit self, driver: DriverId, vehicle: Kind) {
+pub fn Queue.arrive(edit self, driver: DriverId, vehicle: Kind, now: Moment) {
   claim fails == (old @drivers).has(driver)
   claim if fails { identical(self, old self) }
   claim only_changes(old self, self, driver)
   claim if succeeds {
-    @drivers.get(driver) is some(arrived)
-      and arrived.vehicle == vehicle
-      and every _, other in old @drivers { other.place < arrived.place }
+    @drivers.get(driver) is some(newcomer)
+      and newcomer.vehicle == vehicle
+      and every _, other in old @drivers { other.place < newcomer.place }
   }
 
   if @drivers.has(driver) { fail Rejection.already_here }
-  @drivers[driver] = Driver { vehicle, place: @next_place }
+  @drivers[driver] = Driver { vehicle, arrived: now, place: @next_place }
   @next_place += 1
 }
 
@@ -138,22 +140,21 @@ fn Ride.reopen(edit self, refuser: DriverId) {
 }
 
 // Adds a request to the next batch.
-pub fn Queue.request(edit self, request: RequestId, needs: Kind) {
+pub fn Queue.request(edit self, request: RequestId, needs: Kind, now: Moment) {
   claim fails == (old @rides).has(request)
   claim if fails { identical(self, old self) }
 
   if @rides.has(request) { fail Rejection.duplicate_request }
-  @rides[request] = Ride { needs, number: @next_ride }
+  @rides[request] = Ride { needs, requested: now, number: @next_ride }
   @next_ride += 1
 }
 
 // Matches the open requests with the waiting drivers.
-pub fn Queue.dispatch(edit self) -> Dispatch {
+pub fn Queue.dispatch(edit self, now: Moment) -> Dispatch {
   requests = @open_requests()
-  line = @line().map(id => Candidate { id, vehicle: @drivers[id].vehicle })
-  demands =
-    requests.map(id => Demand { needs: @rides[id].needs, refused_by: @rides[id].refused_by })
-  plan = batch.plan(line, demands)
+  line = @line().map(id => @candidate(id, now))
+  demands = requests.map(id => @rides[id].demand(@policy, now))
+  plan = batch.plan(line, demands, @policy)
   offers = plan.pairings.map(pairing => Offer {
     request: requests[pairing.ride],
     driver: line[pairing.driver].id,
@@ -161,6 +162,25 @@ pub fn Queue.dispatch(edit self) -> Dispatch {
 
   @record(offers)
   Dispatch { offers, unserved: @open_requests() }
+}
+
+fn Queue.candidate(self, id: DriverId, now: Moment) -> Candidate {
+  driver = @drivers[id]
+  Candidate {
+    id,
+    vehicle: driver.vehicle,
+    may_be_held: now - driver.arrived < @policy.max_driver_hold,
+  }
+}
+
+// A ride comes before the reserve if it needs a scarce vehicle, or its rider has waited too long.
+fn Ride.demand(self, policy: Policy, now: Moment) -> Demand {
+  is_urgent = @needs is not :standard or now - @requested >= policy.max_rider_wait
+  Demand {
+    needs: @needs,
+    priority: if is_urgent { :urgent } else { :ordinary },
+    refused_by: @refused_by,
+  }
 }
 
 spec fn Queue.can_offer(self, offer: Offer) -> Bool {
@@ -222,7 +242,7 @@ pub fn Queue.refuse(edit self, driver: DriverId, request: RequestId) -> Penalty 
     return :keeps_place
   }
 
-  refuser = Driver { vehicle: refuser.vehicle, place: @next_place }
+  refuser = Driver { vehicle: refuser.vehicle, arrived: refuser.arrived, place: @next_place }
   @next_place += 1
   :sent_to_back
 }

@@ -4,11 +4,13 @@ const cy = DriverId("cy")
 const r1 = RequestId("r1")
 const r2 = RequestId("r2")
 const r3 = RequestId("r3")
+const start = Moment.epoch()
+const no_reserve = Policy { accessible_reserve: 0, large_reserve: 0 }
 
 // Ann, Bob and Cy arrive in that order, for as many vehicles as there are.
-fn queue_of(vehicles: [Kind]) -> Queue {
-  var queue = Queue()
-  for at, vehicle in vehicles { queue.arrive([ann, bob, cy][at], vehicle) }
+fn queue_of(vehicles: [Kind], policy: Policy = no_reserve) -> Queue {
+  var queue = Queue(policy)
+  for at, vehicle in vehicles { queue.arrive([ann, bob, cy][at], vehicle, start) }
   queue
 }
 
@@ -21,54 +23,54 @@ test "drivers line up as they arrive, and one who comes back starts again" {
   expect queue.line() == [ann, bob, cy]
   queue.leave(ann)
   expect queue.leave(ann) fails :unknown_driver
-  queue.arrive(ann, :standard)
+  queue.arrive(ann, :standard, start)
   expect queue.line() == [bob, cy, ann]
 }
 
 test "a driver can't take a second place with another vehicle" {
   var queue = three_cars()
-  expect queue.arrive(ann, :large) fails :already_here
+  expect queue.arrive(ann, :large, start) fails :already_here
 }
 
 test "the oldest request goes to the front of the line" {
   var queue = three_cars()
-  for request in [r2, r1] { queue.request(request, :standard) }
-  expect queue.request(r1, :large) fails :duplicate_request
-  expect queue.dispatch().offers == [offer(r2, ann), offer(r1, bob)]
+  for request in [r2, r1] { queue.request(request, :standard, start) }
+  expect queue.request(r1, :large, start) fails :duplicate_request
+  expect queue.dispatch(start).offers == [offer(r2, ann), offer(r1, bob)]
   expect queue.line() == [cy]
 }
 
 test "a driver who serves every ride type still gets one offer" {
   var queue = queue_of([:large_accessible])
-  queue.request(r1, :standard)
-  queue.request(r2, :accessible)
-  queue.request(r3, :large)
-  first = queue.dispatch()
+  queue.request(r1, :standard, start)
+  queue.request(r2, :accessible, start)
+  queue.request(r3, :large, start)
+  first = queue.dispatch(start)
   expect first.offers == [offer(r2, ann)] and first.unserved == [r3, r1]
-  expect queue.dispatch().offers.is_empty()
+  expect queue.dispatch(start).offers.is_empty()
 }
 
 test "the only accessible van is left for the rider who needs it" {
   var queue = queue_of([:large_accessible, :large])
-  queue.request(r1, :large)
-  queue.request(r2, :accessible)
-  expect queue.dispatch().offers == [offer(r1, bob), offer(r2, ann)]
+  queue.request(r1, :large, start)
+  queue.request(r2, :accessible, start)
+  expect queue.dispatch(start).offers == [offer(r1, bob), offer(r2, ann)]
 }
 
 test "a ride whose driver leaves goes to the next" {
   var queue = three_cars()
-  queue.request(r1, :standard)
-  _ = queue.dispatch()
+  queue.request(r1, :standard, start)
+  _ = queue.dispatch(start)
   queue.leave(ann)
-  expect queue.dispatch().offers == [offer(r1, bob)]
+  expect queue.dispatch(start).offers == [offer(r1, bob)]
 }
 
 test "cancellations restore the line, in whichever order they come" {
   var queue = queue_of([:standard, :standard])
-  for request in [r1, r2] { queue.request(request, :standard) }
-  _ = queue.dispatch()
+  for request in [r1, r2] { queue.request(request, :standard, start) }
+  _ = queue.dispatch(start)
   queue.accept(ann, r1)
-  queue.arrive(cy, :standard)
+  queue.arrive(cy, :standard, start)
   for (request, driver) in each([(r1, ann), (r2, bob)], [(r2, bob), (r1, ann)]) {
     expect queue.cancel(request) == driver
   }
@@ -79,27 +81,50 @@ test "cancellations restore the line, in whichever order they come" {
 
 test "a first refusal is free, and a second costs the place" {
   var queue = three_cars()
-  queue.request(r1, :standard)
-  _ = queue.dispatch()
+  queue.request(r1, :standard, start)
+  _ = queue.dispatch(start)
   expect queue.refuse(ann, r1) == :keeps_place
-  queue.request(r2, :standard)
-  expect queue.dispatch().offers == [offer(r1, bob), offer(r2, ann)]
+  queue.request(r2, :standard, start)
+  expect queue.dispatch(start).offers == [offer(r1, bob), offer(r2, ann)]
   expect queue.refuse(ann, r2) == :sent_to_back
   expect queue.line() == [cy, ann]
 }
 
 test "an answer has to fit the offer that the driver holds" {
   var queue = three_cars()
-  queue.request(r1, :standard)
+  queue.request(r1, :standard, start)
   expect queue.accept(ann, r1) fails :not_offered
-  _ = queue.dispatch()
+  _ = queue.dispatch(start)
   expect queue.accept(bob, r1) fails :not_offered
   expect queue.accept(ann, r2) fails :unknown_request
   expect queue.finish(ann, r1) fails :not_accepted
   queue.accept(ann, r1)
   expect queue.refuse(ann, r1) fails :already_accepted
-  expect queue.arrive(ann, :standard) fails :already_here
+  expect queue.arrive(ann, :standard, start) fails :already_here
   queue.finish(ann, r1)
-  queue.arrive(ann, :standard)
+  queue.arrive(ann, :standard, start)
   expect queue.line() == [bob, cy, ann]
+}
+
+test "the last scarce vehicle is kept for a rider who needs it" {
+  scarce = each(Kind.large, Kind.accessible)
+  var queue = queue_of([scarce, scarce, :standard], Policy {})
+  for request in [r1, r2] { queue.request(request, :standard, start) }
+  expect queue.dispatch(start).offers == [offer(r1, ann), offer(r2, cy)]
+  queue.request(r3, scarce, start)
+  expect queue.dispatch(start).offers == [offer(r3, bob)]
+}
+
+test "the reserve doesn't strand a rider, however large it is" {
+  var queue = queue_of([:accessible], Policy { accessible_reserve: each(1, 1 << 56) })
+  queue.request(r1, :standard, start)
+  expect queue.dispatch(start + 299s).unserved == [r1]
+  expect queue.dispatch(start + 5m).offers == [offer(r1, ann)]
+}
+
+test "the reserve doesn't strand a driver" {
+  (waited, chosen) = each((89m, bob), (90m, ann))
+  var queue = queue_of([:accessible, :standard], Policy {})
+  queue.request(r1, :standard, start + waited)
+  expect queue.dispatch(start + waited).offers == [offer(r1, chosen)]
 }

@@ -1,16 +1,20 @@
 // Decides who gets each ride of one batch. Drivers and rides are named by their list positions.
-import ./matching { Candidate, Demand, Matching }
+import ./matching { Candidate, Demand, Matching, Priority }
+import ./policy { Policy }
+import ./vehicles { Kind }
 
 pub data Pairing { ride: Size, driver: Size }
 pub data Plan { pairings: List<Pairing> }
 
 // The line runs from front to back, and the rides are in the order that they're served.
-pub fn plan(line: [Candidate], rides: [Demand]) -> Plan {
+pub fn plan(line: [Candidate], rides: [Demand], policy: Policy) -> Plan {
   claim every pairing in result.pairings { is_allowed(pairing, line, rides) }
   claim is_one_to_one(result.pairings)
 
-  var matching = Matching(line, rides)
-  for ride in 0..rides.size { matching.try_promise(ride) }
+  demands = rides
+    + reserve(line, :accessible, policy.accessible_reserve)
+    + reserve(line, :large, policy.large_reserve)
+  var matching = promise_by_priority(line, demands)
 
   var pairings = List<Pairing>(), has_offer = List.filled(line.size, false)
   for ride, demand in rides {
@@ -32,6 +36,23 @@ pub fn plan(line: [Candidate], rides: [Demand]) -> Plan {
   }
 
   Plan { pairings }
+}
+
+// A reserve can't hold more vehicles than there are, however many the policy asks for.
+fn reserve(line: [Candidate], needs: Kind, wanted: Size) -> List<Demand> {
+  available = line.count(candidate => candidate.vehicle.can_serve(needs))
+  List.filled(min(wanted, available), Demand { needs, priority: :reserve })
+}
+
+fn promise_by_priority(line: [Candidate], demands: [Demand]) -> Matching {
+  var matching = Matching(line, demands)
+  for priority in Priority.all {
+    for at, demand in demands {
+      if demand.priority == priority { matching.try_promise(at) }
+    }
+  }
+
+  matching
 }
 
 pub spec fn is_allowed(pairing: Pairing, line: [Candidate], rides: [Demand]) -> Bool {

@@ -8,9 +8,15 @@ import ./ids { DriverId }
 import ./vehicles { Kind }
 
 // A waiting driver, as one batch sees them.
-pub data Candidate { id: DriverId, vehicle: Kind }
+pub data Candidate { id: DriverId, vehicle: Kind, may_be_held: Bool = true }
 
-pub data Demand { needs: Kind, refused_by: Set<DriverId> = Set() }
+// A demand is a ride, or a place in the reserve for a rider who hasn't asked yet.
+pub type Priority = urgent | reserve | ordinary
+pub data Demand { needs: Kind, priority: Priority, refused_by: Set<DriverId> = Set() }
+
+fn Candidate.can_meet(self, needs: Kind, priority: Priority) -> Bool {
+  @vehicle.can_serve(needs) and (@may_be_held or priority is not :reserve)
+}
 
 type Slot = idle | promised(demand: Size) | taken
 
@@ -42,7 +48,7 @@ pub fn Matching.try_promise(edit self, demand: Size) {
   wanted = @demands[demand]
   for driver, candidate in @line {
     if @can_spare(driver)
-        and candidate.vehicle.can_serve(wanted.needs)
+        and candidate.can_meet(wanted.needs, wanted.priority)
         and not wanted.refused_by.has(candidate.id) {
       return @reassign(driver, :promised(demand))
     }
@@ -81,21 +87,23 @@ fn Matching.reassign(edit self, driver: Size, role: Slot) {
 // driver either covers a promise or has refused it, and the search is linear in drivers and
 // refusals.
 fn Matching.find_stand_ins(edit self) {
-  var spare = List<Size>(), uncovered = Map<Kind, List<(Size, Size)>>()
+  var spare = List<Size>(), uncovered = Map<(Kind, Priority), List<(Size, Size)>>()
   for driver, slot in @slots {
     @stand_ins[driver] = none
     match slot {
       :idle => spare.push(driver)
-      :promised(demand) =>
-        uncovered.get_or_insert(@demands[demand].needs, []).push((driver, demand))
+      :promised(demand) => {
+        wanted = @demands[demand]
+        uncovered.get_or_insert((wanted.needs, wanted.priority), []).push((driver, demand))
+      }
       :taken => {}
     }
   }
 
   while not uncovered.is_empty() and spare.pop() is some(stand_in) {
     candidate = @line[stand_in]
-    for needs, edit promises in uncovered {
-      if not candidate.vehicle.can_serve(needs) { continue }
+    for (needs, priority), edit promises in uncovered {
+      if not candidate.can_meet(needs, priority) { continue }
       promises.retain(((driver, demand)) => {
         if @demands[demand].refused_by.has(candidate.id) { return true }
         @stand_ins[driver] = stand_in

@@ -3,7 +3,7 @@ fn line_of(vehicles: [Kind]) -> List<Candidate> {
 }
 
 fn demand(needs: Kind, refusers: [Int] = []) -> Demand {
-  Demand { needs, refused_by: Set.of(refusers.map(at => DriverId("d{at}"))) }
+  Demand { needs, priority: :urgent, refused_by: Set.of(refusers.map(at => DriverId("d{at}"))) }
 }
 
 test "a promised driver is spare for as long as another can stand in" {

@@ -1,6 +1,17 @@
 // The choices that are the ride service's to make.
+import time
+
+pub type Span = time.Seconds where it >= 0s, "can't be negative"
 
 pub data Policy {
   // A driver may refuse this many offers and keep their place. One more sends them to the back.
   free_refusals: Size = 1,
+  // How many vehicles of each sort to keep waiting for riders who may need them. One that's both
+  // large and accessible counts toward only one of the two.
+  accessible_reserve: Size = 1,
+  large_reserve: Size = 1,
+  // A rider who could take any car may have a reserved one after waiting this long.
+  max_rider_wait: Span = 5m,
+  // A driver who arrived this long ago is no longer kept in reserve.
+  max_driver_hold: Span = 90m,
 }
