@@ -3,7 +3,7 @@
 import ./batch
 import ./ids { DriverId, RequestId }
 import ./matching { Candidate, Demand }
-import ./policy { Policy }
+import ./policy { Policy, Span }
 import ./vehicles { Kind }
 
 pub table Rejection | message: Str {
@@ -33,7 +33,14 @@ pub data Ride {
   is_accepted: Bool = false,
 }
 
-pub data Offer { request: RequestId, driver: DriverId }
+// A return pass, which a short trip earns.
+pub data Pass { number: Int, expires: Moment }
+
+pub data Offer {
+  request: RequestId,
+  driver: DriverId,
+  pass: Int? = none,  // The number of the pass that put this driver ahead of the line, if one did.
+}
 
 // What came of one batch. The unserved requests stay open for the next.
 pub data Dispatch { offers: List<Offer>, unserved: List<RequestId> }
@@ -42,8 +49,11 @@ pub type Queue {
   pub readonly policy: Policy,
   pub readonly drivers: Map<DriverId, Driver> = Map(),
   pub readonly rides: Map<RequestId, Ride> = Map(),
+  pub readonly passes: Map<DriverId, Pass> = Map(),
+  owed_to_line: Size = 0,  // The ordinary offers that are due before the next pass counts.
   next_place: Int = 1,
   next_ride: Int = 1,
+  next_pass: Int = 1,
 }
   claim every _, driver in @drivers { driver.place < @next_place }
   // No two drivers hold the same place.
@@ -59,6 +69,12 @@ pub type Queue {
   }
   // A driver only loses their place by leaving, refusing or finishing a trip.
   claim every method except [leave, refuse, finish] { keeps_places(old self, self) }
+  // A pass is used at most once: it goes when its holder's offer ends, and it never comes back.
+  claim every _, pass in @passes { pass.number < @next_pass }
+  claim every method except [cancel] { spends_passes(old self, self) }
+  claim every method { revives_no_pass(old self, self) }
+  claim every method except [dispatch] { @owed_to_line == old @owed_to_line }
+  claim every method { @policy == old @policy }
   // A rider is only sent a vehicle that can carry them.
   claim every _, ride in @rides {
     if ride.driver is some(id) and @drivers.get(id) is some(driver) {
@@ -71,6 +87,22 @@ pub fn Queue.new(policy: Policy = Policy {}) -> Queue { Queue { policy } }
 spec fn keeps_places(before: Queue, after: Queue) -> Bool {
   every id, was in before.drivers {
     after.drivers.get(id) is some(driver) and driver.place == was.place
+  }
+}
+
+spec fn spends_passes(before: Queue, after: Queue) -> Bool {
+  every id, was in before.drivers {
+    if was.ride is not none
+        and after.passes.get(id) is some(pass)
+        and pass.number < before.next_pass {
+      after.drivers.get(id) is some(driver) and driver.ride == was.ride
+    }
+  }
+}
+
+spec fn revives_no_pass(before: Queue, after: Queue) -> Bool {
+  after.next_pass >= before.next_pass and every id, pass in after.passes {
+    before.passes.get(id) == pass or pass.number >= before.next_pass
   }
 }
 
@@ -130,7 +162,10 @@ pub fn Queue.leave(edit self, driver: DriverId) {
   claim only_changes(old self, self, driver) and not @drivers.has(driver)
 
   leaver = @drivers.swap_remove(driver) else fail Rejection.unknown_driver
-  if leaver.ride is some(request) { @rides[request].reopen(driver) }
+  if leaver.ride is some(request) {
+    @rides[request].reopen(driver)
+    @passes.swap_remove(driver)
+  }
 }
 
 fn Ride.reopen(edit self, refuser: DriverId) {
@@ -151,16 +186,36 @@ pub fn Queue.request(edit self, request: RequestId, needs: Kind, now: Moment) {
 
 // Matches the open requests with the waiting drivers.
 pub fn Queue.dispatch(edit self, now: Moment) -> Dispatch {
+  claim are_apart(result.offers)
+  claim every offer in result.offers { (old self).can_offer(offer) and @holds(offer) }
+
+  // A pass only counts for its holder, before it expires, and at the policy's rate.
+  claim every offer in result.offers {
+    if offer.pass is some(number) {
+      (old @passes).get(offer.driver) is some(pass) and pass.number == number and now < pass.expires
+    }
+  }
+
+  claim batch.keeps_pass_rate(
+    result.offers.map(offer => offer.pass is not none),
+    @policy,
+    old @owed_to_line,
+    @owed_to_line,
+  )
+
+  @passes.retain((_, pass) => now < pass.expires)
   requests = @open_requests()
   line = @line().map(id => @candidate(id, now))
   demands = requests.map(id => @rides[id].demand(@policy, now))
-  plan = batch.plan(line, demands, @policy)
-  offers = plan.pairings.map(pairing => Offer {
-    request: requests[pairing.ride],
-    driver: line[pairing.driver].id,
+  plan = batch.plan(line, demands, @policy, @owed_to_line)
+  offers = plan.pairings.map(pairing => {
+    driver = line[pairing.driver].id
+    pass = if pairing.by_pass { @passes[driver].number } else { none }
+    Offer { request: requests[pairing.ride], driver, pass }
   })
 
   @record(offers)
+  @owed_to_line = plan.owed_to_line
   Dispatch { offers, unserved: @open_requests() }
 }
 
@@ -170,6 +225,7 @@ fn Queue.candidate(self, id: DriverId, now: Moment) -> Candidate {
     id,
     vehicle: driver.vehicle,
     may_be_held: now - driver.arrived < @policy.max_driver_hold,
+    has_pass: @passes.has(id),
   }
 }
 
@@ -192,6 +248,10 @@ spec fn Queue.can_offer(self, offer: Offer) -> Bool {
     and not ride.refused_by.has(offer.driver)
 }
 
+spec fn Queue.holds(self, offer: Offer) -> Bool {
+  @drivers.get(offer.driver) is some(driver) and driver.ride == offer.request
+}
+
 spec fn are_apart(offers: [Offer]) -> Bool {
   every i in 0..offers.size {
     every j in 0..i {
@@ -202,9 +262,11 @@ spec fn are_apart(offers: [Offer]) -> Bool {
 
 fn Queue.record(edit self, offers: [Offer]) {
   proved require are_apart(offers) and every offer in offers { @can_offer(offer) }
+  claim every offer in offers { @holds(offer) }
 
   for at, offer in offers {
     invariant every later in at..offers.size { @can_offer(offers[later]) }
+    invariant every earlier in 0..at { @holds(offers[earlier]) }
 
     @drivers[offer.driver].ride = offer.request
     @rides[offer.request].driver = offer.driver
@@ -235,6 +297,7 @@ pub fn Queue.refuse(edit self, driver: DriverId, request: RequestId) -> Penalty 
 
   if @held_ride(driver, request).is_accepted { fail Rejection.already_accepted }
   @rides[request].reopen(driver)
+  @passes.swap_remove(driver)  // Otherwise a pass would let its holder shop for a better fare.
   edit refuser = @drivers[driver]
   if refuser.refusals < @policy.free_refusals {
     refuser.refusals += 1
@@ -252,6 +315,7 @@ pub fn Queue.refuse(edit self, driver: DriverId, request: RequestId) -> Penalty 
 pub fn Queue.cancel(edit self, request: RequestId) -> DriverId? {
   claim succeeds == (old @rides).has(request) and not @rides.has(request)
   claim if fails { identical(self, old self) }
+  claim identical(@passes, old @passes)
   claim every id, was in old @drivers {
     @drivers.get(id) == if was.ride == request { Driver { ..was, ride: none } } else { was }
   }
@@ -261,12 +325,32 @@ pub fn Queue.cancel(edit self, request: RequestId) -> DriverId? {
   ride.driver
 }
 
-// Ends an accepted trip, and with it the driver's place.
-pub fn Queue.finish(edit self, driver: DriverId, request: RequestId) {
+// Ends an accepted trip, and with it the driver's place. Returns the pass that the trip earned, if
+// it was short.
+pub fn Queue.finish(
+  edit self,
+  driver: DriverId,
+  request: RequestId,
+  trip: Span,
+  now: Moment,
+) -> Pass? {
   claim if fails { identical(self, old self) }
   claim only_changes(old self, self, driver)
+
+  claim if succeeds {
+    (result is not none) == (trip <= @policy.short_trip) and @passes.get(driver) == result
+  }
+
+  claim if succeeds and result is some(pass) { pass.expires == now + @policy.pass_lifetime }
 
   if not @held_ride(driver, request).is_accepted { fail Rejection.not_accepted }
   @rides.swap_remove(request)
   @drivers.swap_remove(driver)
+  @passes.swap_remove(driver)
+  if trip > @policy.short_trip { return none }
+
+  pass = Pass { number: @next_pass, expires: now + @policy.pass_lifetime }
+  @passes[driver] = pass
+  @next_pass += 1
+  pass
 }

@@ -97,11 +97,11 @@ test "an answer has to fit the offer that the driver holds" {
   _ = queue.dispatch(start)
   expect queue.accept(bob, r1) fails :not_offered
   expect queue.accept(ann, r2) fails :unknown_request
-  expect queue.finish(ann, r1) fails :not_accepted
+  expect queue.finish(ann, r1, 601s, start) fails :not_accepted
   queue.accept(ann, r1)
   expect queue.refuse(ann, r1) fails :already_accepted
   expect queue.arrive(ann, :standard, start) fails :already_here
-  queue.finish(ann, r1)
+  expect queue.finish(ann, r1, 601s, start) is none
   queue.arrive(ann, :standard, start)
   expect queue.line() == [bob, cy, ann]
 }
@@ -127,4 +127,73 @@ test "the reserve doesn't strand a driver" {
   var queue = queue_of([:accessible, :standard], Policy {})
   queue.request(r1, :standard, start + waited)
   expect queue.dispatch(start + waited).offers == [offer(r1, chosen)]
+}
+
+const pat = DriverId("pat")
+const quin = DriverId("quin")
+
+fn Queue.next_offer(edit self, request: RequestId, now: Moment = start) -> Offer {
+  @request(request, :standard, now)
+  @dispatch(now).offers[0]
+}
+
+// Pat and Quin, who hold passes 1 and 2, are behind Ann, Bob and Cy.
+fn queue_with_passes(ordinary_offers_per_pass: Size) -> Queue {
+  var queue = Queue(Policy { ordinary_offers_per_pass })
+  for driver in [pat, quin] {
+    queue.arrive(driver, :standard, start)
+    _ = queue.next_offer(r1)
+    queue.accept(driver, r1)
+    _ = queue.finish(driver, r1, 10m, start)
+  }
+
+  for driver in [ann, bob, cy, pat, quin] { queue.arrive(driver, :standard, start) }
+  queue
+}
+
+test "passes are mixed in at the policy's rate, across batches" {
+  var queue = queue_with_passes(2)
+  turns: List<(DriverId, Int?)> = [(pat, 1), (ann, none), (bob, none), (quin, 2), (cy, none)]
+  for at, (driver, pass) in turns {
+    request = RequestId("r{at}")
+    expect queue.next_offer(request) == Offer { request, driver, pass }
+  }
+}
+
+test "a pass stops counting at the moment that it expires" {
+  (elapsed, chosen) = each((1h - 1us, pat), (1h, ann))
+  var queue = queue_with_passes(0)
+  expect queue.next_offer(r1, start + elapsed).driver == chosen
+}
+
+test "a clock that jumps back doesn't revive a pass" {
+  var queue = queue_with_passes(0)
+  _ = queue.dispatch(start + 1h)
+  expect queue.next_offer(r1, start) == offer(r1, ann)
+}
+
+test "a trip, a refusal or walking away from an offer spends the pass" {
+  var queue = queue_with_passes(0)
+  expect queue.next_offer(r1).driver == pat
+  match each("trip", "refusal", "walking away") {
+    "trip" => {
+      queue.accept(pat, r1)
+      _ = queue.finish(pat, r1, 20m, start)
+    }
+    "refusal" => _ = queue.refuse(pat, r1)
+    else => queue.leave(pat)
+  }
+
+  expect queue.passes.keys() == [quin]
+}
+
+test "a cancellation leaves the pass, with its first expiry" {
+  var queue = queue_with_passes(0)
+  for request in [r1, r2] {
+    expect queue.next_offer(request, start + 59m) == Offer { request, driver: pat, pass: 1 }
+    expect queue.cancel(request) == pat
+  }
+
+  expect queue.next_offer(r3, start + 1h) == offer(r3, ann)
+  expect queue.line() == [bob, cy, pat, quin]
 }

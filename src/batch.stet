@@ -3,39 +3,48 @@ import ./matching { Candidate, Demand, Matching, Priority }
 import ./policy { Policy }
 import ./vehicles { Kind }
 
-pub data Pairing { ride: Size, driver: Size }
-pub data Plan { pairings: List<Pairing> }
+pub data Pairing { ride: Size, driver: Size, by_pass: Bool }
+pub data Plan { pairings: List<Pairing>, owed_to_line: Size }
 
-// The line runs from front to back, and the rides are in the order that they're served.
-pub fn plan(line: [Candidate], rides: [Demand], policy: Policy) -> Plan {
+// The line runs from front to back, and the rides are in the order that they're served. No pass
+// counts until `owed_to_line` more ordinary offers have been made.
+pub fn plan(line: [Candidate], rides: [Demand], policy: Policy, owed_to_line: Size) -> Plan {
   claim every pairing in result.pairings { is_allowed(pairing, line, rides) }
   claim is_one_to_one(result.pairings)
+  claim keeps_pass_rate(
+    result.pairings.map(pairing => pairing.by_pass),
+    policy,
+    owed_to_line,
+    result.owed_to_line,
+  )
 
   demands = rides
     + reserve(line, :accessible, policy.accessible_reserve)
     + reserve(line, :large, policy.large_reserve)
   var matching = promise_by_priority(line, demands)
 
-  var pairings = List<Pairing>(), has_offer = List.filled(line.size, false)
+  var pairings = List<Pairing>(), has_offer = List.filled(line.size, false), owed = owed_to_line
   for ride, demand in rides {
     invariant every pairing in pairings {
       is_allowed(pairing, line, rides) and pairing.ride < ride and has_offer[pairing.driver]
     }
 
     invariant is_one_to_one(pairings)
+    invariant keeps_pass_rate(pairings.map(pairing => pairing.by_pass), policy, owed_to_line, owed)
 
     if not matching.release(ride) { continue }
     standings = List.filled_by(line.size, driver => {
       standing(line[driver], demand, has_offer[driver], matching.can_spare(driver))
     })
 
-    driver = standings.find(:eligible) else panic("a promised ride has a driver")
+    (driver, by_pass) = choose(line, standings, is_pass_turn: owed == 0)
+    owed = if by_pass { policy.ordinary_offers_per_pass } else { max(owed - 1, 0) }
     matching.remove_driver(driver)
     has_offer[driver] = true
-    pairings.push(Pairing { ride, driver })
+    pairings.push(Pairing { ride, driver, by_pass })
   }
 
-  Plan { pairings }
+  Plan { pairings, owed_to_line: owed }
 }
 
 // A reserve can't hold more vehicles than there are, however many the policy asks for.
@@ -60,6 +69,25 @@ pub spec fn is_allowed(pairing: Pairing, line: [Candidate], rides: [Demand]) -> 
     and rides.get(pairing.ride) is some(ride)
     and candidate.vehicle.can_serve(ride.needs)
     and not ride.refused_by.has(candidate.id)
+    and (candidate.has_pass or not pairing.by_pass)
+}
+
+// Whether enough ordinary offers come before each one that's made by a pass. What the line is still
+// owed at the end carries over, so the rate holds across batches too.
+pub spec fn keeps_pass_rate(
+  by_pass: [Bool],
+  policy: Policy,
+  owed_before: Int,
+  owed_after: Int,
+) -> Bool {
+  gap = policy.ordinary_offers_per_pass
+  owed_after >= owed_before - by_pass.size and every i in 0..by_pass.size {
+    if by_pass[i] {
+      i >= owed_before and owed_after >= gap - (by_pass.size - 1 - i) and every j in 0..i {
+        if by_pass[j] { i - j > gap }
+      }
+    }
+  }
 }
 
 pub spec fn is_one_to_one(pairings: [Pairing]) -> Bool {
@@ -78,4 +106,19 @@ fn standing(candidate: Candidate, ride: Demand, has_offer: Bool, is_spare: Bool)
   if not candidate.vehicle.can_serve(ride.needs) { return :wrong_vehicle }
   if ride.refused_by.has(candidate.id) { return :refused }
   if is_spare { :eligible } else { :saved }
+}
+
+// Returns the first eligible driver, or on a pass's turn the first who holds one, and whether that
+// put them ahead of anyone.
+fn choose(line: [Candidate], standings: [Standing], is_pass_turn: Bool) -> (Size, Bool) {
+  first = standings.find(:eligible) else panic("a promised ride has a driver")
+  if is_pass_turn {
+    for driver in first..line.size {
+      if standings[driver] is :eligible and line[driver].has_pass {
+        return (driver, driver != first)
+      }
+    }
+  }
+
+  (first, false)
 }

@@ -8,7 +8,7 @@ import ./ids { DriverId }
 import ./vehicles { Kind }
 
 // A waiting driver, as one batch sees them.
-pub data Candidate { id: DriverId, vehicle: Kind, may_be_held: Bool = true }
+pub data Candidate { id: DriverId, vehicle: Kind, may_be_held: Bool = true, has_pass: Bool = false }
 
 // A demand is a ride, or a place in the reserve for a rider who hasn't asked yet.
 pub type Priority = urgent | reserve | ordinary

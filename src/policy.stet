@@ -14,4 +14,10 @@ pub data Policy {
   max_rider_wait: Span = 5m,
   // A driver who arrived this long ago is no longer kept in reserve.
   max_driver_hold: Span = 90m,
+  // A trip that takes this long or less earns a return pass.
+  short_trip: Span = 10m,
+  // A pass expires this long after the trip that earned it ends.
+  pass_lifetime: Span = 1h,
+  // After each offer on a pass, at least this many go by the ordinary line.
+  ordinary_offers_per_pass: Size = 3,
 }
