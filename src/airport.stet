@@ -1,6 +1,6 @@
 // The queue of one airport, which is the library's way in. It reads no clock and does no input or
 // output, so the same calls always give the same answers. A call that fails changes nothing.
-import ./batch
+import ./batch { Reason }
 import ./ids { DriverId, RequestId }
 import ./matching { Candidate, Demand }
 import ./policy { Policy, Span }
@@ -42,8 +42,11 @@ pub data Offer {
   pass: Int? = none,  // The number of the pass that put this driver ahead of the line, if one did.
 }
 
+// Tells a driver who got no offer why a request went to someone behind them.
+pub data Notice { driver: DriverId, request: RequestId, went_first: DriverId, reason: Reason }
+
 // What came of one batch. The unserved requests stay open for the next.
-pub data Dispatch { offers: List<Offer>, unserved: List<RequestId> }
+pub data Dispatch { offers: List<Offer>, notices: List<Notice>, unserved: List<RequestId> }
 
 pub type Queue {
   pub readonly policy: Policy,
@@ -214,9 +217,16 @@ pub fn Queue.dispatch(edit self, now: Moment) -> Dispatch {
     Offer { request: requests[pairing.ride], driver, pass }
   })
 
+  notices = plan.skips.map(skip => Notice {
+    driver: line[skip.driver].id,
+    request: requests[skip.went_first.ride],
+    went_first: line[skip.went_first.driver].id,
+    reason: skip.reason,
+  })
+
   @record(offers)
   @owed_to_line = plan.owed_to_line
-  Dispatch { offers, unserved: @open_requests() }
+  Dispatch { offers, notices, unserved: @open_requests() }
 }
 
 fn Queue.candidate(self, id: DriverId, now: Moment) -> Candidate {

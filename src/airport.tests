@@ -197,3 +197,30 @@ test "a cancellation leaves the pass, with its first expiry" {
   expect queue.next_offer(r3, start + 1h) == offer(r3, ann)
   expect queue.line() == [bob, cy, pat, quin]
 }
+
+test "each skipped driver hears each reason once" {
+  var queue = queue_of([:standard, :accessible, :large], Policy { large_reserve: 0 })
+  for driver in [pat, quin] { queue.arrive(driver, :standard, start) }
+  _ = queue.next_offer(r1)
+  _ = queue.refuse(ann, r1)
+  queue.request(r2, :large, start)
+  expect queue.dispatch(start).notices == [
+    Notice { driver: ann, request: r2, went_first: cy, reason: :wrong_vehicle },
+    Notice { driver: ann, request: r1, went_first: pat, reason: :refused },
+    Notice { driver: bob, request: r2, went_first: cy, reason: :wrong_vehicle },
+    Notice { driver: bob, request: r1, went_first: pat, reason: :reserved },
+  ]
+}
+
+test "a pass is explained to those that it left waiting" {
+  var queue = queue_with_passes(1)
+  for request in [r1, r2, r3] { queue.request(request, :standard, start) }
+  result = queue.dispatch(start)
+  expect result.offers.map(made => made.driver) == [pat, ann, quin]
+  expect result.notices == [bob, cy].map(driver => Notice {
+    driver,
+    request: r1,
+    went_first: pat,
+    reason: :return_pass,
+  })
+}

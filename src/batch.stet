@@ -4,7 +4,17 @@ import ./policy { Policy }
 import ./vehicles { Kind }
 
 pub data Pairing { ride: Size, driver: Size, by_pass: Bool }
-pub data Plan { pairings: List<Pairing>, owed_to_line: Size }
+
+// Why someone further back in the line went first, in words for the driver who was skipped.
+pub table Reason | message: Str {
+  wrong_vehicle  | "The rider needed a different kind of vehicle."
+  refused        | "You had already refused this ride."
+  reserved       | "Your vehicle is being saved for a rider who needs a large or accessible one."
+  return_pass    | "A driver who came back from a short trip used a return pass."
+}
+
+pub data Skip { driver: Size, reason: Reason, went_first: Pairing }
+pub data Plan { pairings: List<Pairing>, skips: List<Skip>, owed_to_line: Size }
 
 // The line runs from front to back, and the rides are in the order that they're served. No pass
 // counts until `owed_to_line` more ordinary offers have been made.
@@ -24,6 +34,7 @@ pub fn plan(line: [Candidate], rides: [Demand], policy: Policy, owed_to_line: Si
   var matching = promise_by_priority(line, demands)
 
   var pairings = List<Pairing>(), has_offer = List.filled(line.size, false), owed = owed_to_line
+  var skips = List.filled(line.size, List<Skip>())
   for ride, demand in rides {
     invariant every pairing in pairings {
       is_allowed(pairing, line, rides) and pairing.ride < ride and has_offer[pairing.driver]
@@ -41,10 +52,14 @@ pub fn plan(line: [Candidate], rides: [Demand], policy: Policy, owed_to_line: Si
     owed = if by_pass { policy.ordinary_offers_per_pass } else { max(owed - 1, 0) }
     matching.remove_driver(driver)
     has_offer[driver] = true
-    pairings.push(Pairing { ride, driver, by_pass })
+    pairing = Pairing { ride, driver, by_pass }
+    pairings.push(pairing)
+    note_skips(edit skips, standings, pairing)
   }
 
-  Plan { pairings, owed_to_line: owed }
+  // A batch's offers go out together, so nobody went before a driver who got one.
+  left_behind = skips.flat_map(own => own.filter(skip => not has_offer[skip.driver]))
+  Plan { pairings, skips: left_behind, owed_to_line: owed }
 }
 
 // A reserve can't hold more vehicles than there are, however many the policy asks for.
@@ -99,13 +114,16 @@ pub spec fn is_one_to_one(pairings: [Pairing]) -> Bool {
 }
 
 // Whether a driver may have one ride.
-type Standing = eligible | has_offer | wrong_vehicle | refused | saved
+type Standing = eligible | has_offer | barred(Reason)
 
 fn standing(candidate: Candidate, ride: Demand, has_offer: Bool, is_spare: Bool) -> Standing {
   if has_offer { return :has_offer }
-  if not candidate.vehicle.can_serve(ride.needs) { return :wrong_vehicle }
-  if ride.refused_by.has(candidate.id) { return :refused }
-  if is_spare { :eligible } else { :saved }
+  if not candidate.vehicle.can_serve(ride.needs) { return :barred(:wrong_vehicle) }
+  if ride.refused_by.has(candidate.id) { return :barred(:refused) }
+
+  // A driver may instead be needed for a later ride of this batch. But then they get an offer, and
+  // are never given this reason.
+  if is_spare { :eligible } else { :barred(:reserved) }
 }
 
 // Returns the first eligible driver, or on a pass's turn the first who holds one, and whether that
@@ -121,4 +139,20 @@ fn choose(line: [Candidate], standings: [Standing], is_pass_turn: Bool) -> (Size
   }
 
   (first, false)
+}
+
+// Records why each driver ahead of the chosen one was passed over. A driver hears each reason once
+// in a batch, about the first ride that it applied to.
+fn note_skips(edit skips: [List<Skip>], standings: [Standing], went_first: Pairing) {
+  for driver, standing in standings[..went_first.driver] {
+    reason = match standing {
+      :eligible => Reason.return_pass
+      :barred(reason) => reason
+      :has_offer => continue
+    }
+
+    if not skips[driver].any(skip => skip.reason == reason) {
+      skips[driver].push(Skip { driver, reason, went_first })
+    }
+  }
 }
