@@ -1,4 +1,5 @@
 // The choices that are the ride service's to make.
+import json { Json }
 import time
 
 pub type Span = time.Seconds where it >= 0s, "can't be negative"
@@ -21,3 +22,5 @@ pub data Policy {
   // After each offer on a pass, at least this many go by the ordinary line.
   ordinary_offers_per_pass: Size = 3,
 }
+
+Policy is Json
