@@ -72,10 +72,12 @@ pub type Queue {
   }
   // A driver only loses their place by leaving, refusing or finishing a trip.
   claim every method except [leave, refuse, finish] { keeps_places(old self, self) }
+  claim every method { nobody_cuts_in(old self, self) }
   // A pass is used at most once: it goes when its holder's offer ends, and it never comes back.
   claim every _, pass in @passes { pass.number < @next_pass }
   claim every method except [cancel] { spends_passes(old self, self) }
   claim every method { revives_no_pass(old self, self) }
+  // Nothing that happens between batches brings the next pass's turn closer.
   claim every method except [dispatch] { @owed_to_line == old @owed_to_line }
   claim every method { @policy == old @policy }
   // A rider is only sent a vehicle that can carry them.
@@ -90,6 +92,14 @@ pub fn Queue.new(policy: Policy = Policy {}) -> Queue { Queue { policy } }
 spec fn keeps_places(before: Queue, after: Queue) -> Bool {
   every id, was in before.drivers {
     after.drivers.get(id) is some(driver) and driver.place == was.place
+  }
+}
+
+// Whether any place that's new is behind everyone, even those who are out on an offer.
+spec fn nobody_cuts_in(before: Queue, after: Queue) -> Bool {
+  every id, driver in after.drivers {
+    before.drivers.get(id)?.place == driver.place
+      or every _, other in before.drivers { other.place < driver.place }
   }
 }
 
@@ -192,6 +202,15 @@ pub fn Queue.dispatch(edit self, now: Moment) -> Dispatch {
   claim are_apart(result.offers)
   claim every offer in result.offers { (old self).can_offer(offer) and @holds(offer) }
 
+  // A driver who's left waiting ahead of an offer gets a notice.
+  claim every offer in result.offers {
+    every id, driver in @drivers {
+      if driver.ride is none and driver.place < @drivers[offer.driver].place {
+        any notice in result.notices { notice.driver == id }
+      }
+    }
+  }
+
   // A pass only counts for its holder, before it expires, and at the policy's rate.
   claim every offer in result.offers {
     if offer.pass is some(number) {
@@ -225,6 +244,35 @@ pub fn Queue.dispatch(edit self, now: Moment) -> Dispatch {
   })
 
   @record(offers)
+  prove every at in 0..offers.size {
+    @drivers[line[plan.pairings[at].driver].id].ride is not none and @holds(offers[at])
+  }
+
+  prove every at in 0..notices.size { notices[at].driver == line[plan.skips[at].driver].id }
+  prove every at in 0..line.size {
+    if plan.answers(at) and @drivers[line[at].id].ride is none {
+      any notice in notices { notice.driver == line[at].id }
+    }
+  }
+
+  prove every id, driver in @drivers {
+    if driver.ride is none {
+      any at in 0..line.size { line[at].id == id }
+    }
+  }
+
+  prove every i in 0..line.size {
+    every j in 0..line.size {
+      if @drivers[line[j].id].place < @drivers[line[i].id].place { j < i }
+    }
+  }
+
+  prove every offer in offers {
+    every at in 0..line.size {
+      if @drivers[line[at].id].place < @drivers[offer.driver].place { plan.answers(at) }
+    }
+  }
+
   @owed_to_line = plan.owed_to_line
   Dispatch { offers, notices, unserved: @open_requests() }
 }
@@ -273,6 +321,9 @@ spec fn are_apart(offers: [Offer]) -> Bool {
 fn Queue.record(edit self, offers: [Offer]) {
   proved require are_apart(offers) and every offer in offers { @can_offer(offer) }
   claim every offer in offers { @holds(offer) }
+  claim every id, driver in @drivers {
+    if driver.ride is none { (old @drivers).get(id) == driver }
+  }
 
   for at, offer in offers {
     invariant every later in at..offers.size { @can_offer(offers[later]) }

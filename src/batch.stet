@@ -21,6 +21,10 @@ pub data Plan { pairings: List<Pairing>, skips: List<Skip>, owed_to_line: Size }
 pub fn plan(line: [Candidate], rides: [Demand], policy: Policy, owed_to_line: Size) -> Plan {
   claim every pairing in result.pairings { is_allowed(pairing, line, rides) }
   claim is_one_to_one(result.pairings)
+  claim every pairing in result.pairings {
+    every ahead in 0..pairing.driver { result.answers(ahead) }
+  }
+
   claim keeps_pass_rate(
     result.pairings.map(pairing => pairing.by_pass),
     policy,
@@ -41,6 +45,17 @@ pub fn plan(line: [Candidate], rides: [Demand], policy: Policy, owed_to_line: Si
     }
 
     invariant is_one_to_one(pairings)
+    invariant every at in 0..line.size {
+      (if has_offer[at] {
+        any pairing in pairings { pairing.driver == at }
+      })
+    }
+
+    invariant every pairing in pairings {
+      every ahead in 0..pairing.driver { has_offer[ahead] or is_noted(skips, ahead) }
+    }
+
+    invariant every at in 0..skips.size { skips[at].is_empty() or is_noted(skips, at) }
     invariant keeps_pass_rate(pairings.map(pairing => pairing.by_pass), policy, owed_to_line, owed)
 
     if not matching.release(ride) { continue }
@@ -77,6 +92,11 @@ fn promise_by_priority(line: [Candidate], demands: [Demand]) -> Matching {
   }
 
   matching
+}
+
+// Whether this driver gets either an offer or a reason.
+pub spec fn Plan.answers(self, driver: Int) -> Bool {
+  @pairings.any(pairing => pairing.driver == driver) or @skips.any(skip => skip.driver == driver)
 }
 
 pub spec fn is_allowed(pairing: Pairing, line: [Candidate], rides: [Demand]) -> Bool {
@@ -141,10 +161,31 @@ fn choose(line: [Candidate], standings: [Standing], is_pass_turn: Bool) -> (Size
   (first, false)
 }
 
+spec fn is_noted(skips: [List<Skip>], driver: Int) -> Bool {
+  skips.get(driver) is some(own) and own.first()?.driver == driver
+}
+
 // Records why each driver ahead of the chosen one was passed over. A driver hears each reason once
 // in a batch, about the first ride that it applied to.
 fn note_skips(edit skips: [List<Skip>], standings: [Standing], went_first: Pairing) {
+  proved require every at in 0..skips.size { skips[at].is_empty() or is_noted(skips, at) }
+  claim every at in 0..skips.size { skips[at].is_empty() or is_noted(skips, at) }
+  claim every at in 0..skips.size {
+    if is_noted(old skips, at) { is_noted(skips, at) }
+  }
+
+  claim every ahead in 0..went_first.driver {
+    standings[ahead] is :has_offer or is_noted(skips, ahead)
+  }
+
   for driver, standing in standings[..went_first.driver] {
+    invariant every at in 0..skips.size { skips[at].is_empty() or is_noted(skips, at) }
+    invariant every at in 0..skips.size {
+      if is_noted(old skips, at) { is_noted(skips, at) }
+    }
+
+    invariant every ahead in 0..driver { standings[ahead] is :has_offer or is_noted(skips, ahead) }
+
     reason = match standing {
       :eligible => Reason.return_pass
       :barred(reason) => reason
