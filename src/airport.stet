@@ -77,6 +77,8 @@ pub type Queue {
   claim every _, pass in @passes { pass.number < @next_pass }
   claim every method except [cancel] { spends_passes(old self, self) }
   claim every method { revives_no_pass(old self, self) }
+  // Only the end of a trip gives out a pass.
+  claim every method except [finish] { @next_pass == old @next_pass }
   // Nothing that happens between batches brings the next pass's turn closer.
   claim every method except [dispatch] { @owed_to_line == old @owed_to_line }
   claim every method { @policy == old @policy }
@@ -342,7 +344,14 @@ fn Queue.held_ride(self, driver: DriverId, request: RequestId) -> read Ride {
   ride
 }
 
+spec fn Queue.is_held(self, driver: DriverId, request: RequestId, is_accepted: Bool) -> Bool {
+  @rides.get(request) is some(ride) and ride.driver == driver and ride.is_accepted == is_accepted
+}
+
+// Takes an offer. The driver keeps their place until the trip ends, in case the rider cancels.
 pub fn Queue.accept(edit self, driver: DriverId, request: RequestId) {
+  claim succeeds == (old self).is_held(driver, request, is_accepted: false)
+  claim if succeeds { @is_held(driver, request, is_accepted: true) }
   claim if fails { identical(self, old self) }
 
   if @held_ride(driver, request).is_accepted { fail Rejection.already_accepted }
@@ -353,6 +362,8 @@ pub type Penalty = keeps_place | sent_to_back
 
 // Turns an offer down. The request joins the next batch, and isn't offered to this driver again.
 pub fn Queue.refuse(edit self, driver: DriverId, request: RequestId) -> Penalty {
+  claim succeeds == (old self).is_held(driver, request, is_accepted: false)
+  claim if succeeds { @drivers[driver].ride is none and not @passes.has(driver) }
   claim if fails { identical(self, old self) }
   claim only_changes(old self, self, driver)
 
@@ -395,6 +406,8 @@ pub fn Queue.finish(
   trip: Span,
   now: Moment,
 ) -> Pass? {
+  claim succeeds == (old self).is_held(driver, request, is_accepted: true)
+  claim if succeeds { not @drivers.has(driver) and not @rides.has(request) }
   claim if fails { identical(self, old self) }
   claim only_changes(old self, self, driver)
 
