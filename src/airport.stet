@@ -246,6 +246,8 @@ pub fn Queue.dispatch(edit self, now: Moment) -> Dispatch {
   })
 
   @record(offers)
+
+  // The plan answers each skipped driver by position. These steps restate that by id and place.
   prove every at in 0..offers.size {
     @drivers[line[plan.pairings[at].driver].id].ride is not none and @holds(offers[at])
   }

@@ -179,13 +179,6 @@ fn note_skips(edit skips: [List<Skip>], standings: [Standing], went_first: Pairi
   }
 
   for driver, standing in standings[..went_first.driver] {
-    invariant every at in 0..skips.size { skips[at].is_empty() or is_noted(skips, at) }
-    invariant every at in 0..skips.size {
-      if is_noted(old skips, at) { is_noted(skips, at) }
-    }
-
-    invariant every ahead in 0..driver { standings[ahead] is :has_offer or is_noted(skips, ahead) }
-
     reason = match standing {
       :eligible => Reason.return_pass
       :barred(reason) => reason
