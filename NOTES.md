@@ -17,3 +17,27 @@
 5. As a rider, I'm only sent a vehicle that can carry me, and if I need an accessible or large one,
    I never lose it to a rider in my batch who could have taken any car.
 6. If someone behind me gets an offer and I don't, I'm told why, and the reason is true.
+
+## Other rules
+- Places and requests are ordered by when they're reported, and not by their times.
+- Each call's time is taken as given. A pass is judged by the time of the dispatch, and no longer
+  counts at the very moment that it expires. Once a dispatch has found it expired, an earlier time
+  doesn't bring it back.
+- A pass is for its holder's next offer. It's spent even if they reached the front without it, though
+  that counts as an ordinary offer. A driver who leaves while holding no offer keeps their pass.
+- A trip that was won by a pass earns a new one if it's short too.
+- One pass rate covers all ride types. It counts offers, even those later refused or canceled. The
+  first pass needn't wait for a turn, and unused turns don't add up.
+- A pass doesn't free a vehicle from the reserve, and may expire while its holder is reserved.
+- A `large_accessible` vehicle fills one place in the reserve, not two. The accessible reserve is
+  filled first.
+- Offers don't time out. The service reports a driver who doesn't answer as refusing.
+- A driver who has accepted can't refuse, but can leave. Leaving with a ride opens it again, and it
+  isn't offered to them again.
+- A driver's count of refusals starts again with each new place. Being sent to the back doesn't
+  restart `max_driver_hold`.
+- A rider may cancel until the trip is reported as finished. After a trip, the driver has to arrive
+  again.
+- In one batch, a skipped driver hears each reason once, about the first ride that it applied to. A
+  driver who gets an offer in that batch gets no notice.
+- Ids are compared exactly. A request's id may be used again once it's canceled or finished.
