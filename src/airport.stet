@@ -418,6 +418,9 @@ pub fn Queue.finish(
   }
 
   claim if succeeds and result is some(pass) { pass.expires == now + @policy.pass_lifetime }
+  claim every other: DriverId {
+    other == driver or @passes.get(other) == (old @passes).get(other)
+  }
 
   if not @held_ride(driver, request).is_accepted { fail Rejection.not_accepted }
   @rides.swap_remove(request)
