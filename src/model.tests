@@ -1,6 +1,6 @@
 // A slow, plain queue to compare the real one with. It keeps the line as a list, and looks ahead by
 // trying every assignment. It shares the library's types, and none of its functions.
-import ./airport { Dispatch, Notice, Offer, Penalty, Rejection }
+import ./airport { Dispatch, Notice, Offer, Pass, Penalty, Rejection }
 import ./batch { Reason }
 import ./ids { DriverId, RequestId }
 import ./policy { Policy }
@@ -17,7 +17,8 @@ pub data Job {
   is_accepted: Bool = false,
 }
 
-data Voucher { holder: DriverId, expires: Moment, is_spent: Bool = false }
+// A voucher is void once it's been spent, or a dispatch has found it expired.
+data Voucher { holder: DriverId, expires: Moment, is_void: Bool = false }
 
 pub type Model {
   policy: Policy,
@@ -70,7 +71,7 @@ fn Model.held(self, driver: DriverId, id: RequestId, is_accepted: Bool) -> Size 
 
 fn Model.spend(edit self, driver: DriverId) {
   for edit voucher in @vouchers {
-    if voucher.holder == driver { voucher.is_spent = true }
+    if voucher.holder == driver { voucher.is_void = true }
   }
 }
 
@@ -155,14 +156,22 @@ fn Model.wants_to_meet(self, open: [Job], now: Moment) -> List<Want> {
   kept
 }
 
-fn Model.pass_number(self, driver: DriverId, now: Moment) -> Int? {
-  at = try @vouchers.find_where(
-    voucher => voucher.holder == driver and not voucher.is_spent and now < voucher.expires
-  )
-  at + 1
+pub fn Model.passes(self) -> Map<DriverId, Pass> {
+  var passes = Map<DriverId, Pass>()
+  for at, voucher in @vouchers {
+    if voucher.is_void { continue }
+    passes[voucher.holder] = Pass { number: at + 1, expires: voucher.expires }
+  }
+
+  passes
 }
 
 pub fn Model.dispatch(edit self, now: Moment) -> Dispatch {
+  for edit voucher in @vouchers {
+    if now >= voucher.expires { voucher.is_void = true }
+  }
+
+  passes = @passes()
   open = @jobs.filter(job => job.holder is none).sorted_by(job => job.needs == :standard)
   var wants = @wants_to_meet(open, now)
   var offers = List<Offer>(), notices = List<Notice>(), unserved = List<RequestId>()
@@ -176,8 +185,7 @@ pub fn Model.dispatch(edit self, now: Moment) -> Dispatch {
     free = able.filter(driver => can_staff(wants.map(want => want.drivers), [driver]))
     is_pass_turn =
       @offers.last_items(@policy.ordinary_offers_per_pass).all(offer => offer.pass is none)
-    chosen = free.first_where(driver => is_pass_turn and @pass_number(driver, now) is not none)
-      else free[0]
+    chosen = free.first_where(driver => is_pass_turn and passes.has(driver)) else free[0]
     for car in @waiting() {
       if car.id == chosen { break }
       reason = why_skipped(fits(car.kind, job.needs), able.has(car.id), free.has(car.id))
@@ -186,7 +194,7 @@ pub fn Model.dispatch(edit self, now: Moment) -> Dispatch {
       }
     }
 
-    pass = if chosen == free[0] { none } else { @pass_number(chosen, now) }
+    pass = if chosen == free[0] { none } else { passes[chosen].number }
     offer = Offer { request: job.id, driver: chosen, pass }
     offers.push(offer)
     @offers.push(offer)
