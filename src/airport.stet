@@ -77,6 +77,8 @@ pub type Queue {
   claim every _, pass in @passes { pass.number < @next_pass }
   claim every method except [cancel] { spends_passes(old self, self) }
   claim every method { revives_no_pass(old self, self) }
+  // A pass is never lost. The methods that may take one each claim whose it is, and when.
+  claim every method except [dispatch, leave, refuse, finish] { identical(@passes, old @passes) }
   // Only the end of a trip gives out a pass.
   claim every method except [finish] { @next_pass == old @next_pass }
   // Nothing that happens between batches brings the next pass's turn closer.
@@ -128,6 +130,12 @@ spec fn only_changes(before: Queue, after: Queue, driver: DriverId) -> Bool {
   }
 }
 
+spec fn keeps_other_passes(before: Queue, after: Queue, driver: DriverId) -> Bool {
+  every other: DriverId {
+    other == driver or after.passes.get(other) == before.passes.get(other)
+  }
+}
+
 // The drivers who are waiting for an offer, from the front of the line to the back.
 pub fn Queue.line(self) -> List<DriverId> {
   claim every id in result { @drivers.get(id) is some(driver) and driver.ride is none }
@@ -175,6 +183,10 @@ pub fn Queue.leave(edit self, driver: DriverId) {
   claim succeeds == (old @drivers).has(driver)
   claim if fails { identical(self, old self) }
   claim only_changes(old self, self, driver) and not @drivers.has(driver)
+  claim keeps_other_passes(old self, self, driver)
+  claim if (old @drivers).get(driver) is some(was) {
+    @passes.get(driver) == if was.ride is none { (old @passes).get(driver) } else { none }
+  }
 
   leaver = @drivers.swap_remove(driver) else fail Rejection.unknown_driver
   if leaver.ride is some(request) {
@@ -218,6 +230,11 @@ pub fn Queue.dispatch(edit self, now: Moment) -> Dispatch {
     if offer.pass is some(number) {
       (old @passes).get(offer.driver) is some(pass) and pass.number == number and now < pass.expires
     }
+  }
+
+  // A batch takes away the passes that have expired, and no others.
+  claim every id, pass in old @passes {
+    @passes.get(id) == if now < pass.expires { pass } else { none }
   }
 
   claim batch.keeps_pass_rate(
@@ -367,7 +384,7 @@ pub fn Queue.refuse(edit self, driver: DriverId, request: RequestId) -> Penalty 
   claim succeeds == (old self).is_held(driver, request, is_accepted: false)
   claim if succeeds { @drivers[driver].ride is none and not @passes.has(driver) }
   claim if fails { identical(self, old self) }
-  claim only_changes(old self, self, driver)
+  claim only_changes(old self, self, driver) and keeps_other_passes(old self, self, driver)
 
   if @held_ride(driver, request).is_accepted { fail Rejection.already_accepted }
   @rides[request].reopen(driver)
@@ -411,16 +428,13 @@ pub fn Queue.finish(
   claim succeeds == (old self).is_held(driver, request, is_accepted: true)
   claim if succeeds { not @drivers.has(driver) and not @rides.has(request) }
   claim if fails { identical(self, old self) }
-  claim only_changes(old self, self, driver)
+  claim only_changes(old self, self, driver) and keeps_other_passes(old self, self, driver)
 
   claim if succeeds {
     (result is not none) == (trip <= @policy.short_trip) and @passes.get(driver) == result
   }
 
   claim if succeeds and result is some(pass) { pass.expires == now + @policy.pass_lifetime }
-  claim every other: DriverId {
-    other == driver or @passes.get(other) == (old @passes).get(other)
-  }
 
   if not @held_ride(driver, request).is_accepted { fail Rejection.not_accepted }
   @rides.swap_remove(request)
