@@ -84,6 +84,13 @@ pub type Queue {
   // Nothing that happens between batches brings the next pass's turn closer.
   claim every method except [dispatch] { @owed_to_line == old @owed_to_line }
   claim every method { @policy == old @policy }
+  // Requests are numbered in the order that they came.
+  claim every _, ride in @rides { ride.number < @next_ride }
+  claim every a, first in @rides {
+    every b, second in @rides { a == b or first.number != second.number }
+  }
+  // A ride that has no driver isn't accepted.
+  claim every _, ride in @rides { ride.driver is not none or not ride.is_accepted }
   // A rider is only sent a vehicle that can carry them.
   claim every _, ride in @rides {
     if ride.driver is some(id) and @drivers.get(id) is some(driver) {
@@ -130,6 +137,24 @@ spec fn only_changes(before: Queue, after: Queue, driver: DriverId) -> Bool {
   }
 }
 
+spec fn keeps_other_rides(before: Queue, after: Queue, request: RequestId) -> Bool {
+  every other: RequestId {
+    other == request or after.rides.get(other) == before.rides.get(other)
+  }
+}
+
+// Whether this ride is open again, as old as it was, and closed to one more driver.
+spec fn reopens(before: Queue, after: Queue, request: RequestId, refuser: DriverId) -> Bool {
+  keeps_other_rides(before, after, request)
+    and before.rides.get(request) is some(was)
+    and after.rides.get(request) is some(ride)
+    and ride.driver is none
+    and (ride.needs, ride.requested, ride.number) == (was.needs, was.requested, was.number)
+    and every id: DriverId {
+      ride.refused_by.has(id) == (id == refuser or was.refused_by.has(id))
+    }
+}
+
 spec fn keeps_other_passes(before: Queue, after: Queue, driver: DriverId) -> Bool {
   every other: DriverId {
     other == driver or after.passes.get(other) == before.passes.get(other)
@@ -154,22 +179,38 @@ pub fn Queue.line(self) -> List<DriverId> {
 // accessible vehicle and then the rest, with the oldest first in each group.
 pub fn Queue.open_requests(self) -> List<RequestId> {
   claim every id in result { @rides.get(id) is some(ride) and ride.driver is none }
+  claim every id, ride in @rides {
+    if ride.driver is none { result.has(id) }
+  }
+
   claim every i in 0..result.size {
     every j in 0..i { result[j] != result[i] }
+  }
+
+  claim every i in 0..result.size {
+    every j in 0..i { @rides[result[j]].is_listed_before(@rides[result[i]]) }
   }
 
   open = @rides.keys().filter(id => @rides[id].driver is none)
   open.sorted_by(id => (@rides[id].needs is :standard, @rides[id].number))
 }
 
+spec fn Ride.is_listed_before(self, other: Ride) -> Bool {
+  if (@needs is :standard) == (other.needs is :standard) {
+    @number < other.number
+  } else {
+    other.needs is :standard
+  }
+}
+
 // Puts a driver at the back of the line.
 pub fn Queue.arrive(edit self, driver: DriverId, vehicle: Kind, now: Moment) {
   claim fails == (old @drivers).has(driver)
   claim if fails { identical(self, old self) }
-  claim only_changes(old self, self, driver)
+  claim only_changes(old self, self, driver) and identical(@rides, old @rides)
   claim if succeeds {
     @drivers.get(driver) is some(newcomer)
-      and newcomer.vehicle == vehicle
+      and newcomer == Driver { vehicle, arrived: now, place: newcomer.place }
       and every _, other in old @drivers { other.place < newcomer.place }
   }
 
@@ -186,6 +227,12 @@ pub fn Queue.leave(edit self, driver: DriverId) {
   claim keeps_other_passes(old self, self, driver)
   claim if (old @drivers).get(driver) is some(was) {
     @passes.get(driver) == if was.ride is none { (old @passes).get(driver) } else { none }
+  }
+
+  claim if (old @drivers).get(driver)?.ride is some(request) {
+    reopens(old self, self, request, driver)
+  } else {
+    identical(@rides, old @rides)
   }
 
   leaver = @drivers.swap_remove(driver) else fail Rejection.unknown_driver
@@ -205,6 +252,14 @@ fn Ride.reopen(edit self, refuser: DriverId) {
 pub fn Queue.request(edit self, request: RequestId, needs: Kind, now: Moment) {
   claim fails == (old @rides).has(request)
   claim if fails { identical(self, old self) }
+  claim keeps_other_rides(old self, self, request) and identical(@drivers, old @drivers)
+  claim if succeeds {
+    @rides.get(request) is some(ride)
+      and (ride.needs, ride.requested) == (needs, now)
+      and ride.driver is none
+      and ride.refused_by.is_empty()
+      and every _, other in old @rides { other.number < ride.number }
+  }
 
   if @rides.has(request) { fail Rejection.duplicate_request }
   @rides[request] = Ride { needs, requested: now, number: @next_ride }
@@ -215,6 +270,8 @@ pub fn Queue.request(edit self, request: RequestId, needs: Kind, now: Moment) {
 pub fn Queue.dispatch(edit self, now: Moment) -> Dispatch {
   claim are_apart(result.offers)
   claim every offer in result.offers { (old self).can_offer(offer) and @holds(offer) }
+  claim only_makes(old self, self, result.offers)
+  claim result.unserved == @open_requests()
 
   // A driver who's left waiting ahead of an offer gets a notice.
   claim every offer in result.offers {
@@ -331,6 +388,22 @@ spec fn Queue.holds(self, offer: Offer) -> Bool {
   @drivers.get(offer.driver) is some(driver) and driver.ride == offer.request
 }
 
+// Whether the drivers and rides are just as they were, except that these offers pair some of them.
+spec fn only_makes(before: Queue, after: Queue, offers: [Offer]) -> Bool {
+  (every id, _ in after.drivers { before.drivers.has(id) })
+    and (every id, _ in after.rides { before.rides.has(id) })
+    and (every id, was in before.drivers {
+      after.drivers.get(id) is some(driver)
+        and driver == Driver { ..was, ride: driver.ride }
+        and (driver.ride == was.ride or any offer in offers { offer.driver == id })
+    })
+    and (every id, was in before.rides {
+      after.rides.get(id) is some(ride)
+        and identical(ride, Ride { ..was, driver: ride.driver })
+        and (ride.driver == was.driver or any offer in offers { offer.request == id })
+    })
+}
+
 spec fn are_apart(offers: [Offer]) -> Bool {
   every i in 0..offers.size {
     every j in 0..i {
@@ -342,6 +415,7 @@ spec fn are_apart(offers: [Offer]) -> Bool {
 fn Queue.record(edit self, offers: [Offer]) {
   proved require are_apart(offers) and every offer in offers { @can_offer(offer) }
   claim every offer in offers { @holds(offer) }
+  claim only_makes(old self, self, offers)
   claim every id, driver in @drivers {
     if driver.ride is none { (old @drivers).get(id) == driver }
   }
@@ -349,6 +423,7 @@ fn Queue.record(edit self, offers: [Offer]) {
   for at, offer in offers {
     invariant every later in at..offers.size { @can_offer(offers[later]) }
     invariant every earlier in 0..at { @holds(offers[earlier]) }
+    invariant only_makes(old self, self, offers)
 
     @drivers[offer.driver].ride = offer.request
     @rides[offer.request].driver = offer.driver
@@ -371,7 +446,12 @@ spec fn Queue.is_held(self, driver: DriverId, request: RequestId, is_accepted: B
 pub fn Queue.accept(edit self, driver: DriverId, request: RequestId) {
   claim succeeds == (old self).is_held(driver, request, is_accepted: false)
   claim if succeeds { @is_held(driver, request, is_accepted: true) }
+  claim if succeeds {
+    @rides[request] == Ride { ..(old @rides)[request], is_accepted: true }
+  }
+
   claim if fails { identical(self, old self) }
+  claim keeps_other_rides(old self, self, request) and identical(@drivers, old @drivers)
 
   if @held_ride(driver, request).is_accepted { fail Rejection.already_accepted }
   @rides[request].is_accepted = true
@@ -385,6 +465,19 @@ pub fn Queue.refuse(edit self, driver: DriverId, request: RequestId) -> Penalty 
   claim if succeeds { @drivers[driver].ride is none and not @passes.has(driver) }
   claim if fails { identical(self, old self) }
   claim only_changes(old self, self, driver) and keeps_other_passes(old self, self, driver)
+  claim if succeeds { reopens(old self, self, request, driver) }
+
+  // A refusal costs the place just when the free ones are used up.
+  claim if succeeds and (old @drivers).get(driver) is some(was) {
+    refuser = @drivers[driver]
+    if was.refusals < @policy.free_refusals {
+      result is :keeps_place and refuser == Driver { ..was, refusals: was.refusals + 1, ride: none }
+    } else {
+      result is :sent_to_back
+        and refuser == Driver { ..was, place: refuser.place, refusals: 0, ride: none }
+        and every _, other in old @drivers { other.place < refuser.place }
+    }
+  }
 
   if @held_ride(driver, request).is_accepted { fail Rejection.already_accepted }
   @rides[request].reopen(driver)
@@ -406,7 +499,8 @@ pub fn Queue.refuse(edit self, driver: DriverId, request: RequestId) -> Penalty 
 pub fn Queue.cancel(edit self, request: RequestId) -> DriverId? {
   claim succeeds == (old @rides).has(request) and not @rides.has(request)
   claim if fails { identical(self, old self) }
-  claim identical(@passes, old @passes)
+  claim if succeeds { result == (old @rides)[request].driver }
+  claim keeps_other_rides(old self, self, request) and identical(@passes, old @passes)
   claim every id, was in old @drivers {
     @drivers.get(id) == if was.ride == request { Driver { ..was, ride: none } } else { was }
   }
@@ -429,6 +523,7 @@ pub fn Queue.finish(
   claim if succeeds { not @drivers.has(driver) and not @rides.has(request) }
   claim if fails { identical(self, old self) }
   claim only_changes(old self, self, driver) and keeps_other_passes(old self, self, driver)
+  claim keeps_other_rides(old self, self, request)
 
   claim if succeeds {
     (result is not none) == (trip <= @policy.short_trip) and @passes.get(driver) == result
