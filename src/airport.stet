@@ -282,6 +282,12 @@ pub fn Queue.dispatch(edit self, now: Moment) -> Dispatch {
     }
   }
 
+  // Nobody else gets one. It names an offer of this batch, and its reason is true.
+  claim every notice in result.notices {
+    @is_left_ahead_of(notice.driver, notice.went_first)
+      and any offer in result.offers { (old self).is_reason_for(notice, offer) }
+  }
+
   // A pass only counts for its holder, before it expires, and at the policy's rate.
   claim every offer in result.offers {
     if offer.pass is some(number) {
@@ -351,6 +357,15 @@ pub fn Queue.dispatch(edit self, now: Moment) -> Dispatch {
     }
   }
 
+  prove every i in 0..line.size {
+    every j in 0..i { line[j].id != line[i].id }
+  }
+
+  prove every at in 0..offers.size { offers[at].driver == line[plan.pairings[at].driver].id }
+  prove every skip in plan.skips {
+    every offer in offers { offer.driver != line[skip.driver].id }
+  }
+
   @owed_to_line = plan.owed_to_line
   Dispatch { offers, notices, unserved: @open_requests() }
 }
@@ -375,13 +390,37 @@ fn Ride.demand(self, policy: Policy, now: Moment) -> Demand {
   }
 }
 
-spec fn Queue.can_offer(self, offer: Offer) -> Bool {
-  @drivers.get(offer.driver) is some(driver)
+// Whether the driver is waiting, the ride is open, and the one could be offered the other.
+spec fn Queue.can_pair(self, id: DriverId, request: RequestId) -> Bool {
+  @drivers.get(id) is some(driver)
     and driver.ride is none
-    and @rides.get(offer.request) is some(ride)
+    and @rides.get(request) is some(ride)
     and ride.driver is none
     and driver.vehicle.can_serve(ride.needs)
-    and not ride.refused_by.has(offer.driver)
+    and not ride.refused_by.has(id)
+}
+
+spec fn Queue.can_offer(self, offer: Offer) -> Bool { @can_pair(offer.driver, offer.request) }
+
+spec fn Queue.is_left_ahead_of(self, id: DriverId, other: DriverId) -> Bool {
+  @drivers.get(id) is some(driver)
+    and driver.ride is none
+    and @drivers.get(other) is some(behind)
+    and driver.place < behind.place
+}
+
+// Whether the notice is about this offer, and its reason fits.
+spec fn Queue.is_reason_for(self, notice: Notice, offer: Offer) -> Bool {
+  offer.request == notice.request
+    and offer.driver == notice.went_first
+    and @drivers.get(notice.driver) is some(driver)
+    and @rides.get(notice.request) is some(ride)
+    and match notice.reason {
+      :wrong_vehicle => not driver.vehicle.can_serve(ride.needs)
+      :refused => ride.refused_by.has(notice.driver)
+      :reserved => @can_pair(notice.driver, notice.request)
+      :return_pass => @can_pair(notice.driver, notice.request) and offer.pass is not none
+    }
 }
 
 spec fn Queue.holds(self, offer: Offer) -> Bool {

@@ -25,6 +25,11 @@ pub fn plan(line: [Candidate], rides: [Demand], policy: Policy, owed_to_line: Si
     every ahead in 0..pairing.driver { result.answers(ahead) }
   }
 
+  claim every skip in result.skips {
+    is_accurate(skip, result.pairings, line, rides)
+      and every pairing in result.pairings { pairing.driver != skip.driver }
+  }
+
   claim keeps_pass_rate(
     result.pairings.map(pairing => pairing.by_pass),
     policy,
@@ -56,6 +61,10 @@ pub fn plan(line: [Candidate], rides: [Demand], policy: Policy, owed_to_line: Si
     }
 
     invariant every at in 0..skips.size { skips[at].is_empty() or is_noted(skips, at) }
+    invariant every own in skips {
+      every skip in own { is_accurate(skip, pairings, line, rides) }
+    }
+
     invariant keeps_pass_rate(pairings.map(pairing => pairing.by_pass), policy, owed_to_line, owed)
 
     if not matching.release(ride) { continue }
@@ -107,6 +116,27 @@ pub spec fn is_allowed(pairing: Pairing, line: [Candidate], rides: [Demand]) -> 
     and (candidate.has_pass or not pairing.by_pass)
 }
 
+// Whether the skip names an offer to someone further back, and its reason fits that offer.
+pub spec fn is_accurate(
+  skip: Skip,
+  pairings: [Pairing],
+  line: [Candidate],
+  rides: [Demand],
+) -> Bool {
+  pairings.has(skip.went_first)
+    and skip.driver < skip.went_first.driver
+    and line.get(skip.driver) is some(candidate)
+    and rides.get(skip.went_first.ride) is some(ride)
+    and match skip.reason {
+      :wrong_vehicle => not candidate.vehicle.can_serve(ride.needs)
+      :refused => ride.refused_by.has(candidate.id)
+      :reserved => candidate.vehicle.can_serve(ride.needs) and not ride.refused_by.has(candidate.id)
+      :return_pass => skip.went_first.by_pass
+        and candidate.vehicle.can_serve(ride.needs)
+        and not ride.refused_by.has(candidate.id)
+    }
+}
+
 // Whether enough ordinary offers come before each one that's made by a pass. What the line is still
 // owed at the end carries over, so the rate holds across batches too.
 pub spec fn keeps_pass_rate(
@@ -149,6 +179,10 @@ fn standing(candidate: Candidate, ride: Demand, has_offer: Bool, is_spare: Bool)
 // Returns the first eligible driver, or on a pass's turn the first who holds one, and whether that
 // put them ahead of anyone.
 fn choose(line: [Candidate], standings: [Standing], is_pass_turn: Bool) -> (Size, Bool) {
+  claim standings[result.0] is :eligible and (not result.1 or line[result.0].has_pass)
+  claim result.1 == standings[..result.0].has(:eligible)
+  claim is_pass_turn or not result.1
+
   first = standings.find(:eligible) else panic("a promised ride has a driver")
   if is_pass_turn {
     for driver in first..line.size {
@@ -165,6 +199,14 @@ spec fn is_noted(skips: [List<Skip>], driver: Int) -> Bool {
   skips.get(driver) is some(own) and own.first()?.driver == driver
 }
 
+spec fn follows_from(skip: Skip, standings: [Standing], went_first: Pairing) -> Bool {
+  skip.went_first == went_first
+    and skip.driver < went_first.driver
+    and standings.get(skip.driver) is some(standing)
+    and (standing == :barred(skip.reason)
+      or (standing is :eligible and skip.reason is :return_pass))
+}
+
 // Records why each driver ahead of the chosen one was passed over. A driver hears each reason once
 // in a batch, about the first ride that it applied to.
 fn note_skips(edit skips: [List<Skip>], standings: [Standing], went_first: Pairing) {
@@ -176,6 +218,12 @@ fn note_skips(edit skips: [List<Skip>], standings: [Standing], went_first: Pairi
 
   claim every ahead in 0..went_first.driver {
     standings[ahead] is :has_offer or is_noted(skips, ahead)
+  }
+
+  claim every at in 0..skips.size {
+    every skip in skips[at] {
+      (old skips)[at].has(skip) or follows_from(skip, standings, went_first)
+    }
   }
 
   for driver, standing in standings[..went_first.driver] {
