@@ -1,5 +1,5 @@
 // Decides who gets each ride of one batch. Drivers and rides are named by their list positions.
-import ./matching { Candidate, Demand, Matching, Priority }
+import ./matching { Candidate, Demand, Matching, Priority, Slot }
 import ./policy { Policy }
 import ./vehicles { Kind }
 
@@ -19,6 +19,7 @@ pub data Plan { pairings: List<Pairing>, skips: List<Skip>, owed_to_line: Size }
 // The line runs from front to back, and the rides are in the order that they're served. No pass
 // counts until `owed_to_line` more ordinary offers have been made.
 pub fn plan(line: [Candidate], rides: [Demand], policy: Policy, owed_to_line: Size) -> Plan {
+  proved require every ride in rides { ride.priority is not :reserve }
   claim every pairing in result.pairings { is_allowed(pairing, line, rides) }
   claim is_one_to_one(result.pairings)
   claim every pairing in result.pairings {
@@ -42,22 +43,15 @@ pub fn plan(line: [Candidate], rides: [Demand], policy: Policy, owed_to_line: Si
     + reserve(line, :large, policy.large_reserve)
   var matching = promise_by_priority(line, demands)
 
-  var pairings = List<Pairing>(), has_offer = List.filled(line.size, false), owed = owed_to_line
-  var skips = List.filled(line.size, List<Skip>())
-  for ride, demand in rides {
-    invariant every pairing in pairings {
-      is_allowed(pairing, line, rides) and pairing.ride < ride and has_offer[pairing.driver]
-    }
-
+  var pairings = List<Pairing>(), skips = List.filled(line.size, List<Skip>()), owed = owed_to_line
+  for ride in 0..rides.size {
+    invariant matching.is_valid() and mirrors(pairings, matching.slots)
+    invariant every pairing in pairings { is_allowed(pairing, line, rides) and pairing.ride < ride }
     invariant is_one_to_one(pairings)
-    invariant every at in 0..line.size {
-      (if has_offer[at] {
-        any pairing in pairings { pairing.driver == at }
-      })
-    }
-
     invariant every pairing in pairings {
-      every ahead in 0..pairing.driver { has_offer[ahead] or is_noted(skips, ahead) }
+      every ahead in 0..pairing.driver {
+        matching.slots[ahead] is :taken(_) or is_noted(skips, ahead)
+      }
     }
 
     invariant every at in 0..skips.size { skips[at].is_empty() or is_noted(skips, at) }
@@ -67,23 +61,66 @@ pub fn plan(line: [Candidate], rides: [Demand], policy: Policy, owed_to_line: Si
 
     invariant keeps_pass_rate(pairings.map(pairing => pairing.by_pass), policy, owed_to_line, owed)
 
-    if not matching.release(ride) { continue }
-    standings = List.filled_by(line.size, driver => {
-      standing(line[driver], demand, has_offer[driver], matching.can_spare(driver))
-    })
-
-    (driver, by_pass) = choose(line, standings, is_pass_turn: owed == 0)
-    owed = if by_pass { policy.ordinary_offers_per_pass } else { max(owed - 1, 0) }
-    matching.remove_driver(driver)
-    has_offer[driver] = true
-    pairing = Pairing { ride, driver, by_pass }
+    (pairing, standings) = fill(edit matching, ride, is_pass_turn: owed == 0) else continue
+    owed = if pairing.by_pass { policy.ordinary_offers_per_pass } else { max(owed - 1, 0) }
     pairings.push(pairing)
     note_skips(edit skips, standings, pairing)
   }
 
   // A batch's offers go out together, so nobody went before a driver who got one.
-  left_behind = skips.flat_map(own => own.filter(skip => not has_offer[skip.driver]))
+  left_behind =
+    skips.flat_map(own => own.filter(skip => matching.slots[skip.driver] is not :taken(_)))
   Plan { pairings, skips: left_behind, owed_to_line: owed }
+}
+
+// Whether the pairings are just the slots that are taken.
+spec fn mirrors(pairings: [Pairing], slots: [Slot]) -> Bool {
+  (every pairing in pairings { slots.get(pairing.driver) == :taken(pairing.ride) })
+    and every driver, slot in slots {
+      if slot is :taken(_) {
+        any pairing in pairings { pairing.driver == driver }
+      }
+    }
+}
+
+// Gives the ride a driver, if it was promised one. Also returns where each driver stood.
+fn fill(edit matching: Matching, ride: Size, is_pass_turn: Bool) -> (Pairing, List<Standing>)? {
+  proved require matching.is_valid() and ride < matching.demands.size
+  proved require matching.demands[ride].priority is not :reserve
+  spec before = (old matching).slots
+
+  claim matching.is_valid() and (result is not none) == before.has(:promised(ride))
+  claim if result is some((pairing, standings)) {
+    pairing.ride == ride
+      and is_allowed(pairing, matching.line, matching.demands)
+      and (is_pass_turn or not pairing.by_pass)
+      and before[pairing.driver] is not :taken(_)
+      and matching.slots[pairing.driver] == :taken(ride)
+      and matching.takes_only(pairing.driver, before)
+      and standings.size == before.size
+      and every ahead in 0..pairing.driver {
+        match standings[ahead].reason() {
+          some(reason) => reason.fits(matching.line[ahead], matching.demands[ride], pairing.by_pass)
+          none => before[ahead] is :taken(_)
+        }
+      }
+  } else {
+    matching.slots == before
+  }
+
+  if not matching.release(ride) { return none }
+  standings = List.filled_by(matching.line.size, driver => {
+    has_offer = matching.slots[driver] is :taken(_)
+    standing(matching.line[driver], matching.demands[ride], has_offer, matching.can_spare(driver))
+  })
+
+  prove every at, slot in before {
+    if slot == :promised(ride) { standings[at] is :eligible }
+  }
+
+  (driver, by_pass) = choose(matching.line, standings, is_pass_turn)
+  matching.assign(driver, ride)
+  (Pairing { ride, driver, by_pass }, standings)
 }
 
 // A reserve can't hold more vehicles than there are, however many the policy asks for.
@@ -93,9 +130,23 @@ fn reserve(line: [Candidate], needs: Kind, wanted: Size) -> List<Demand> {
 }
 
 fn promise_by_priority(line: [Candidate], demands: [Demand]) -> Matching {
+  claim result.is_valid() and every slot in result.slots { slot is not :taken(_) }
+  claim identical(result.line, line) and identical(result.demands, demands)
+
   var matching = Matching(line, demands)
-  for priority in Priority.all {
+  for rank, priority in Priority.all {
+    invariant matching.is_valid()
+    invariant every slot in matching.slots {
+      slot is :idle or (slot is :promised(made) and Int(demands[made].priority) < rank)
+    }
+
     for at, demand in demands {
+      invariant matching.is_valid()
+      invariant every slot in matching.slots {
+        slot is :idle
+          or (slot is :promised(made) and (Int(demands[made].priority), made) < (rank, at))
+      }
+
       if demand.priority == priority { matching.try_promise(at) }
     }
   }
@@ -127,14 +178,16 @@ pub spec fn is_accurate(
     and skip.driver < skip.went_first.driver
     and line.get(skip.driver) is some(candidate)
     and rides.get(skip.went_first.ride) is some(ride)
-    and match skip.reason {
-      :wrong_vehicle => not candidate.vehicle.can_serve(ride.needs)
-      :refused => ride.refused_by.has(candidate.id)
-      :reserved => candidate.vehicle.can_serve(ride.needs) and not ride.refused_by.has(candidate.id)
-      :return_pass => skip.went_first.by_pass
-        and candidate.vehicle.can_serve(ride.needs)
-        and not ride.refused_by.has(candidate.id)
-    }
+    and skip.reason.fits(candidate, ride, skip.went_first.by_pass)
+}
+
+pub spec fn Reason.fits(self, skipped: Candidate, ride: Demand, by_pass: Bool) -> Bool {
+  match self {
+    :wrong_vehicle => not skipped.vehicle.can_serve(ride.needs)
+    :refused => ride.refused_by.has(skipped.id)
+    :reserved => skipped.suits(ride)
+    :return_pass => skipped.suits(ride) and by_pass
+  }
 }
 
 // Whether enough ordinary offers come before each one that's made by a pass. What the line is still
@@ -166,6 +219,13 @@ pub spec fn is_one_to_one(pairings: [Pairing]) -> Bool {
 // Whether a driver may have one ride.
 type Standing = eligible | has_offer | barred(Reason)
 
+// What to tell this driver if someone behind them gets the ride.
+table Standing.reason(self) -> Reason? {
+  :eligible       => :return_pass
+  :has_offer      => none
+  :barred(reason) => reason
+}
+
 fn standing(candidate: Candidate, ride: Demand, has_offer: Bool, is_spare: Bool) -> Standing {
   if has_offer { return :has_offer }
   if not candidate.vehicle.can_serve(ride.needs) { return :barred(:wrong_vehicle) }
@@ -179,6 +239,7 @@ fn standing(candidate: Candidate, ride: Demand, has_offer: Bool, is_spare: Bool)
 // Returns the first eligible driver, or on a pass's turn the first who holds one, and whether that
 // put them ahead of anyone.
 fn choose(line: [Candidate], standings: [Standing], is_pass_turn: Bool) -> (Size, Bool) {
+  proved require standings.has(:eligible)
   claim standings[result.0] is :eligible and (not result.1 or line[result.0].has_pass)
   claim result.1 == standings[..result.0].has(:eligible)
   claim is_pass_turn or not result.1
@@ -199,14 +260,6 @@ spec fn is_noted(skips: [List<Skip>], driver: Int) -> Bool {
   skips.get(driver) is some(own) and own.first()?.driver == driver
 }
 
-spec fn follows_from(skip: Skip, standings: [Standing], went_first: Pairing) -> Bool {
-  skip.went_first == went_first
-    and skip.driver < went_first.driver
-    and standings.get(skip.driver) is some(standing)
-    and (standing == :barred(skip.reason)
-      or (standing is :eligible and skip.reason is :return_pass))
-}
-
 // Records why each driver ahead of the chosen one was passed over. A driver hears each reason once
 // in a batch, about the first ride that it applied to.
 fn note_skips(edit skips: [List<Skip>], standings: [Standing], went_first: Pairing) {
@@ -222,17 +275,16 @@ fn note_skips(edit skips: [List<Skip>], standings: [Standing], went_first: Pairi
 
   claim every at in 0..skips.size {
     every skip in skips[at] {
-      (old skips)[at].has(skip) or follows_from(skip, standings, went_first)
+      (old skips)[at].has(skip)
+        or (at < went_first.driver
+          and skip.driver == at
+          and skip.went_first == went_first
+          and standings[at].reason() == skip.reason)
     }
   }
 
   for driver, standing in standings[..went_first.driver] {
-    reason = match standing {
-      :eligible => Reason.return_pass
-      :barred(reason) => reason
-      :has_offer => continue
-    }
-
+    reason = standing.reason() else continue
     if not skips[driver].any(skip => skip.reason == reason) {
       skips[driver].push(Skip { driver, reason, went_first })
     }

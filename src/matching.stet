@@ -4,6 +4,8 @@
 // Demands are promised a vehicle in order of importance. A promise isn't tied to one driver: it
 // moves along a chain of stand-ins whenever that frees a driver for someone else (an augmenting
 // path in a bipartite matching). Drivers and demands are named by their positions in the two lists.
+part stand_ins
+
 import ./ids { DriverId }
 import ./vehicles { Kind }
 
@@ -18,18 +20,54 @@ fn Candidate.can_meet(self, needs: Kind, priority: Priority) -> Bool {
   @vehicle.can_serve(needs) and (@may_be_held or priority is not :reserve)
 }
 
-type Slot = idle | promised(demand: Size) | taken
+pub spec fn Candidate.suits(self, demand: Demand) -> Bool {
+  @vehicle.can_serve(demand.needs)
+    and (@may_be_held or demand.priority is not :reserve)
+    and not demand.refused_by.has(@id)
+}
+
+// What one driver is doing in the batch. A promise may move to another driver, until it's taken.
+pub type Slot = idle | promised(demand: Size) | taken(demand: Size)
+
+pub spec fn Slot.demand(self) -> Size? {
+  match self {
+    :idle => none
+    :promised(demand) | :taken(demand) => demand
+  }
+}
 
 pub type Matching {
-  line: [Candidate],
-  demands: [Demand],
-  slots: List<Slot>,
-  // For each promised driver, the spare driver who could take the promise over, if there is one.
-  // Following these always ends at an idle driver.
-  stand_ins: List<Size?>,
+  pub readonly line: [Candidate],
+  pub readonly demands: [Demand],
+  pub readonly slots: List<Slot>,
+  stand_ins: List<StandIn?>,  // For each promised driver, if there is one.
+}
+
+pub spec fn Matching.is_valid(self) -> Bool {
+  @is_assignment(@slots) and @can_stand_in() and @misses_nobody()
+}
+
+pub spec fn Matching.suits(self, driver: Int, demand: Int) -> Bool {
+  0 <= driver < @line.size and 0 <= demand < @demands.size and @line[driver].suits(@demands[demand])
+}
+
+// Whether each driver has at most one demand, which suits them and which nobody else has.
+pub spec fn Matching.is_assignment(self, slots: [Slot]) -> Bool {
+  slots.size == @line.size and every driver in 0..slots.size {
+    if slots[driver].demand() is some(demand) {
+      @suits(driver, demand)
+        and every other in 0..slots.size { other == driver or slots[other].demand() != demand }
+    }
+  }
+}
+
+pub spec fn Matching.has_driver_for(self, demand: Int) -> Bool {
+  any slot in @slots { slot.demand() == demand }
 }
 
 pub fn Matching.new(line: [Candidate], demands: [Demand]) -> Matching {
+  claim result.is_valid() and every slot in result.slots { slot is :idle }
+
   Matching {
     line,
     demands,
@@ -45,6 +83,12 @@ pub fn Matching.can_spare(self, driver: Size) -> Bool {
 
 // Promises the demand a vehicle, unless that would break an earlier promise.
 pub fn Matching.try_promise(edit self, demand: Size) {
+  proved require @is_valid() and not @has_driver_for(demand)
+  claim @is_valid()
+  claim every slot in @slots {
+    slot is :idle or slot == :promised(demand) or (old @slots).has(slot)
+  }
+
   wanted = @demands[demand]
   for driver, candidate in @line {
     if @can_spare(driver)
@@ -58,60 +102,72 @@ pub fn Matching.try_promise(edit self, demand: Size) {
 // Withdraws the demand's promise, so that its driver can be chosen from all who can be spared.
 // Returns false if it had no promise.
 pub fn Matching.release(edit self, demand: Size) -> Bool {
+  proved require @is_valid()
+  claim @is_valid() and result == (old @slots).has(:promised(demand))
+  claim @slots == (old @slots).map(slot => if slot == :promised(demand) { :idle } else { slot })
+
   driver = @slots.find(:promised(demand)) else return false
   @slots[driver] = :idle
   @find_stand_ins()
   true
 }
 
-// Takes a driver out of the batch.
-pub fn Matching.remove_driver(edit self, driver: Size) {
+// Gives a spare driver a demand for good, which takes them out of the batch.
+pub fn Matching.assign(edit self, driver: Size, demand: Size) {
   require @can_spare(driver)
+  proved require @is_valid() and @suits(driver, demand) and not @has_driver_for(demand)
+  claim @is_valid() and @slots[driver] == :taken(demand) and @takes_only(driver, old @slots)
 
-  @reassign(driver, :taken)
+  @reassign(driver, :taken(demand))
+}
+
+// Whether no other driver has been taken or put back.
+pub spec fn Matching.takes_only(self, driver: Int, before: [Slot]) -> Bool {
+  before.size == @slots.size and every at in 0..@slots.size {
+    if at != driver and (before[at] is :taken(_) or @slots[at] is :taken(_)) {
+      @slots[at] == before[at]
+    }
+  }
 }
 
 // Gives a spare driver a new role, and hands any promise of theirs down the chain of stand-ins.
 fn Matching.reassign(edit self, driver: Size, role: Slot) {
+  proved require @is_valid() and @is_spare(driver)
+  proved require role.demand() is some(demand)
+    and @suits(driver, demand)
+    and not @has_driver_for(demand)
+  claim @is_valid() and @slots[driver] == role
+
+  // No promise is lost or made up along the way, and nobody who has been taken moves.
+  claim every slot: Slot {
+    slot is :idle or @slots.has(slot) == (slot == role or (old @slots).has(slot))
+  }
+
+  claim every at in 0..@slots.size {
+    if (old @slots)[at] is :taken(_) { @slots[at] == (old @slots)[at] }
+  }
+
+  spec before = self
   var at = driver
   var displaced = replace(edit @slots[at], role)
   while displaced is not :idle {
-    at = @stand_ins[at] else panic("a spare driver is idle or has a stand-in")
+    invariant @is_assignment(@slots) and @slots[driver] == role
+    invariant before.is_spare(at) and displaced == before.slots[at]
+    invariant before.hops(at) <= before.hops(driver)
+    invariant every other, was in before.slots {
+      if before.hops(other) < before.hops(at) or was is :taken(_) { @slots[other] == was }
+    }
+
+    invariant displaced is :idle or every slot in @slots { slot.demand() != displaced.demand() }
+    invariant every slot: Slot {
+      slot is :idle
+        or (slot == displaced or @slots.has(slot)) == (slot == role or before.slots.has(slot))
+    }
+
+    stand_in = @stand_ins[at] else panic("a spare driver is idle or has a stand-in")
+    at = stand_in.driver
     displaced = replace(edit @slots[at], displaced)
   }
 
   @find_stand_ins()
-}
-
-// Searches outward from the idle drivers. The promises are grouped by what they need, so that a
-// driver either covers a promise or has refused it, and the search is linear in drivers and
-// refusals.
-fn Matching.find_stand_ins(edit self) {
-  var spare = List<Size>(), uncovered = Map<(Kind, Priority), List<(Size, Size)>>()
-  for driver, slot in @slots {
-    @stand_ins[driver] = none
-    match slot {
-      :idle => spare.push(driver)
-      :promised(demand) => {
-        wanted = @demands[demand]
-        uncovered.get_or_insert((wanted.needs, wanted.priority), []).push((driver, demand))
-      }
-      :taken => {}
-    }
-  }
-
-  while not uncovered.is_empty() and spare.pop() is some(stand_in) {
-    candidate = @line[stand_in]
-    for (needs, priority), edit promises in uncovered {
-      if not candidate.can_meet(needs, priority) { continue }
-      promises.retain(((driver, demand)) => {
-        if @demands[demand].refused_by.has(candidate.id) { return true }
-        @stand_ins[driver] = stand_in
-        spare.push(driver)
-        false
-      })
-    }
-
-    uncovered.retain((_, promises) => not promises.is_empty())
-  }
 }

@@ -8,11 +8,11 @@ fn demand(needs: Kind, refusers: [Int] = []) -> Demand {
 
 test "a promised driver is spare for as long as another can stand in" {
   line = line_of([:large, :standard, :large])
-  demands = [demand(:large)]
+  demands = [demand(:large), demand(:standard)]
   var matching = Matching(line, demands)
   matching.try_promise(0)
   expect matching.can_spare(each(0..3))
-  matching.remove_driver(0)
+  matching.assign(0, 1)
   expect [0, 1, 2].filter(at => matching.can_spare(at)) == [1]
 }
 
