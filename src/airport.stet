@@ -1,6 +1,8 @@
 // The queue of one airport, which is the library's way in. It reads no clock and does no input or
 // output, so the same calls always give the same answers. A call that fails changes nothing.
-import ./batch { Reason }
+part proofs/airport
+
+import ./batch { Plan, Reason }
 import ./ids { DriverId, RequestId }
 import ./matching { Candidate, Demand }
 import ./policy { Policy, Span }
@@ -273,6 +275,24 @@ pub fn Queue.dispatch(edit self, now: Moment) -> Dispatch {
   claim only_makes(old self, self, result.offers)
   claim result.unserved == @open_requests()
 
+  // A request is only left open if each driver who could take it went to a rider who comes first,
+  // or is needed for the reserve and the rider can still wait.
+  claim every request in result.unserved {
+    every id, _ in @drivers {
+      if (old self).can_pair(id, request) { @had_better_use(id, request, (old self).line(), now) }
+    }
+  }
+
+  // A rider who needs a large or accessible vehicle never loses one to a rider who could take any
+  // car, or sees it left waiting.
+  claim every request in result.unserved {
+    every id, driver in @drivers {
+      if (old self).can_pair(id, request) and @rides[request].needs is not :standard {
+        driver.ride is some(own) and @rides[own].needs is not :standard
+      }
+    }
+  }
+
   // A driver who's left waiting ahead of an offer gets a notice.
   claim every offer in result.offers {
     every id, driver in @drivers {
@@ -309,7 +329,8 @@ pub fn Queue.dispatch(edit self, now: Moment) -> Dispatch {
 
   @passes.retain((_, pass) => now < pass.expires)
   requests = @open_requests()
-  line = @line().map(id => @candidate(id, now))
+  ids = @line()
+  line = ids.map(id => @candidate(id, now))
   demands = requests.map(id => @rides[id].demand(@policy, now))
   plan = batch.plan(line, demands, @policy, @owed_to_line)
   offers = plan.pairings.map(pairing => {
@@ -327,46 +348,24 @@ pub fn Queue.dispatch(edit self, now: Moment) -> Dispatch {
 
   @record(offers)
 
-  // The plan answers each skipped driver by position. These steps restate that by id and place.
-  prove every at in 0..offers.size {
-    @drivers[line[plan.pairings[at].driver].id].ride is not none and @holds(offers[at])
-  }
-
-  prove every at in 0..notices.size { notices[at].driver == line[plan.skips[at].driver].id }
-  prove every at in 0..line.size {
-    if plan.answers(at) and @drivers[line[at].id].ride is none {
-      any notice in notices { notice.driver == line[at].id }
-    }
-  }
-
-  prove every id, driver in @drivers {
-    if driver.ride is none {
-      any at in 0..line.size { line[at].id == id }
-    }
-  }
-
-  prove every i in 0..line.size {
-    every j in 0..line.size {
-      if @drivers[line[j].id].place < @drivers[line[i].id].place { j < i }
-    }
-  }
-
-  prove every offer in offers {
-    every at in 0..line.size {
-      if @drivers[line[at].id].place < @drivers[offer.driver].place { plan.answers(at) }
-    }
-  }
-
-  prove every i in 0..line.size {
-    every j in 0..i { line[j].id != line[i].id }
-  }
-
-  prove every at in 0..offers.size { offers[at].driver == line[plan.pairings[at].driver].id }
-  prove every skip in plan.skips {
-    every offer in offers { offer.driver != line[skip.driver].id }
-  }
-
   @owed_to_line = plan.owed_to_line
+
+  spec view = View {
+    before: old self,
+    after: self,
+    now,
+    ids,
+    line,
+    requests,
+    demands,
+    plan,
+    offers,
+    notices,
+  }
+
+  prove view.shows_line() and view.shows_requests() and view.shows_offers() and view.shows_notices()
+  proof tells_the_skipped(view)
+  proof serves_in_turn(view)
   Dispatch { offers, notices, unserved: @open_requests() }
 }
 
@@ -401,6 +400,52 @@ spec fn Queue.can_pair(self, id: DriverId, request: RequestId) -> Bool {
 }
 
 spec fn Queue.can_offer(self, offer: Offer) -> Bool { @can_pair(offer.driver, offer.request) }
+
+spec fn Ride.can_wait(self, policy: Policy, now: Moment) -> Bool {
+  @needs is :standard and now - @requested < policy.max_rider_wait
+}
+
+// Whether this rider is served first, when there aren't enough vehicles for both.
+spec fn Ride.comes_before(self, other: Ride, policy: Policy, now: Moment) -> Bool {
+  can_wait = @can_wait(policy, now)
+  if can_wait == other.can_wait(policy, now) { @is_listed_before(other) } else { not can_wait }
+}
+
+spec fn Queue.had_better_use(
+  self,
+  id: DriverId,
+  request: RequestId,
+  line: [DriverId],
+  now: Moment,
+) -> Bool {
+  @drivers.get(id) is some(driver) and @rides.get(request) is some(ride) and match driver.ride {
+    some(own) => @rides.get(own) is some(served) and served.comes_before(ride, @policy, now)
+    none => ride.can_wait(@policy, now) and @is_saved(id, none, line, now)
+  }
+}
+
+// The vehicle that this driver could put in the reserve. A standard one is no use to it.
+spec fn Queue.reservable(self, id: DriverId, now: Moment) -> Kind {
+  driver = @drivers.get(id) else return :standard
+  if now - driver.arrived < @policy.max_driver_hold { driver.vehicle } else { :standard }
+}
+
+// Whether the reserve, among those of this line who still wait, needs the driver for a place that
+// the rival couldn't have filled.
+spec fn Queue.is_saved(
+  self,
+  id: DriverId,
+  rival: DriverId?,
+  line: [DriverId],
+  now: Moment,
+) -> Bool {
+  instead = if rival is some(other) { @reservable(other, now) } else { Kind.standard }
+  @policy.reserve_needs(@reservable(id, now), instead, @left_for_reserve(line, now))
+}
+
+spec fn Queue.left_for_reserve(self, line: [DriverId], now: Moment) -> [Kind] {
+  line.map(id => if @drivers.get(id)?.ride is none { @reservable(id, now) } else { Kind.standard })
+}
 
 spec fn Queue.is_left_ahead_of(self, id: DriverId, other: DriverId) -> Bool {
   @drivers.get(id) is some(driver)

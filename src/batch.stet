@@ -1,5 +1,7 @@
 // Decides who gets each ride of one batch. Drivers and rides are named by their list positions.
-import ./matching { Candidate, Demand, Matching, Priority, Slot }
+part proofs/batch
+
+import ./matching { Candidate, Demand, Matching, Priority, Slot, stays_needed }
 import ./policy { Policy }
 import ./vehicles { Kind }
 
@@ -26,6 +28,10 @@ pub fn plan(line: [Candidate], rides: [Demand], policy: Policy, owed_to_line: Si
     every ahead in 0..pairing.driver { result.answers(ahead) }
   }
 
+  claim every ride in 0..rides.size {
+    is_served_in_turn(ride, result.pairings, line, rides, policy)
+  }
+
   claim every skip in result.skips {
     is_accurate(skip, result.pairings, line, rides)
       and every pairing in result.pairings { pairing.driver != skip.driver }
@@ -38,16 +44,26 @@ pub fn plan(line: [Candidate], rides: [Demand], policy: Policy, owed_to_line: Si
     result.owed_to_line,
   )
 
-  demands = rides
-    + reserve(line, :accessible, policy.accessible_reserve)
-    + reserve(line, :large, policy.large_reserve)
+  accessible = reserve(line, :accessible, policy.accessible_reserve)
+  spec split = rides.size + accessible.size
+  demands = rides + accessible + reserve(line, :large, policy.large_reserve)
+  prove is_laid_out(demands, rides, split, policy)
   var matching = promise_by_priority(line, demands)
+  spec promises = matching
 
   var pairings = List<Pairing>(), skips = List.filled(line.size, List<Skip>()), owed = owed_to_line
   for ride in 0..rides.size {
     invariant matching.is_valid() and mirrors(pairings, matching.slots)
     invariant every pairing in pairings { is_allowed(pairing, line, rides) and pairing.ride < ride }
     invariant is_one_to_one(pairings)
+    invariant every slot in matching.slots {
+      if slot is :promised(demand) { demand >= ride }
+    }
+
+    invariant every ending: List<Slot> {
+      if matching.can_end_as(ending) { promises.can_end_as(ending) }
+    }
+
     invariant every pairing in pairings {
       every ahead in 0..pairing.driver {
         matching.slots[ahead] is :taken(_) or is_noted(skips, ahead)
@@ -67,10 +83,24 @@ pub fn plan(line: [Candidate], rides: [Demand], policy: Policy, owed_to_line: Si
     note_skips(edit skips, standings, pairing)
   }
 
-  // A batch's offers go out together, so nobody went before a driver who got one.
-  left_behind =
-    skips.flat_map(own => own.filter(skip => matching.slots[skip.driver] is not :taken(_)))
-  Plan { pairings, skips: left_behind, owed_to_line: owed }
+  proof explain_open_rides(promises, matching.slots, pairings, rides, split, policy)
+
+  Plan { pairings, skips: left_behind(skips, matching.slots), owed_to_line: owed }
+}
+
+// A batch's offers go out together, so nobody went before a driver who got one.
+fn left_behind(skips: [List<Skip>], slots: [Slot]) -> List<Skip> {
+  claim every skip in result {
+    slots[skip.driver] is not :taken(_) and any own in skips { own.has(skip) }
+  }
+
+  claim every driver, slot in slots {
+    if is_noted(skips, driver) and slot is not :taken(_) {
+      result.any(skip => skip.driver == driver)
+    }
+  }
+
+  skips.flat_map(own => own.filter(skip => slots[skip.driver] is not :taken(_)))
 }
 
 // Whether the pairings are just the slots that are taken.
@@ -90,6 +120,14 @@ fn fill(edit matching: Matching, ride: Size, is_pass_turn: Bool) -> (Pairing, Li
   spec before = (old matching).slots
 
   claim matching.is_valid() and (result is not none) == before.has(:promised(ride))
+  claim every other: Size {
+    matching.slots.has(:promised(other)) == (other != ride and before.has(:promised(other)))
+  }
+
+  claim every ending: List<Slot> {
+    if matching.can_end_as(ending) { (old matching).can_end_as(ending) }
+  }
+
   claim if result is some((pairing, standings)) {
     pairing.ride == ride
       and is_allowed(pairing, matching.line, matching.demands)
@@ -132,26 +170,77 @@ fn reserve(line: [Candidate], needs: Kind, wanted: Size) -> List<Demand> {
 fn promise_by_priority(line: [Candidate], demands: [Demand]) -> Matching {
   claim result.is_valid() and every slot in result.slots { slot is not :taken(_) }
   claim identical(result.line, line) and identical(result.demands, demands)
+  claim every demand in 0..demands.size { is_settled(demand, result) }
 
   var matching = Matching(line, demands)
   for rank, priority in Priority.all {
-    invariant matching.is_valid()
-    invariant every slot in matching.slots {
-      slot is :idle or (slot is :promised(made) and Int(demands[made].priority) < rank)
-    }
+    invariant matching.is_valid() and has_tried((rank, 0), matching)
 
     for at, demand in demands {
-      invariant matching.is_valid()
-      invariant every slot in matching.slots {
-        slot is :idle
-          or (slot is :promised(made) and (Int(demands[made].priority), made) < (rank, at))
-      }
+      invariant matching.is_valid() and has_tried((rank, at), matching)
 
-      if demand.priority == priority { matching.try_promise(at) }
+      if demand.priority != priority { continue }
+      spec before = matching
+      matching.try_promise(at)
+      proof settles_next(at, before, matching)
     }
   }
 
   matching
+}
+
+// Whether the ride gets a driver, or else everyone who suits it has something more important to do.
+pub spec fn is_served_in_turn(
+  ride: Int,
+  pairings: [Pairing],
+  line: [Candidate],
+  rides: [Demand],
+  policy: Policy,
+) -> Bool {
+  demand = rides.get(ride) else return false
+  pairings.any(pairing => pairing.ride == ride) or every driver, candidate in line {
+    if candidate.suits(demand) {
+      (any own in pairings { own.driver == driver and outranks(own.ride, ride, rides) })
+        or (demand.priority is :ordinary and is_saved(driver, none, pairings, line, policy))
+    }
+  }
+}
+
+// Whether one demand is served before another, when there aren't enough vehicles for both.
+pub spec fn outranks(demand: Int, other: Int, demands: [Demand]) -> Bool {
+  demands.get(demand) is some(first)
+    and demands.get(other) is some(second)
+    and (Int(first.priority), demand) < (Int(second.priority), other)
+}
+
+// Whether this driver is left waiting because the reserve needs them, in a place that the rival
+// couldn't have filled.
+pub spec fn is_saved(
+  driver: Int,
+  rival: Int?,
+  pairings: [Pairing],
+  line: [Candidate],
+  policy: Policy,
+) -> Bool {
+  pool = left_for_reserve(pairings, line)
+  instead = if rival is some(at) and line.get(at) is some(other) {
+    other.reservable()
+  } else {
+    Kind.standard
+  }
+
+  pool.get(driver) is some(vehicle) and policy.reserve_needs(vehicle, instead, pool)
+}
+
+// What each driver in line adds to the reserve, once the offers have gone out.
+pub spec fn left_for_reserve(pairings: [Pairing], line: [Candidate]) -> [Kind] {
+  range_list(0, line.size).map(at => {
+    if pairings.any(pairing => pairing.driver == at) {
+      Kind.standard
+    } else {
+      line[at].reservable()
+    }
+  })
 }
 
 // Whether this driver gets either an offer or a reason.

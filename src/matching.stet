@@ -4,7 +4,7 @@
 // Demands are promised a vehicle in order of importance. A promise isn't tied to one driver: it
 // moves along a chain of stand-ins whenever that frees a driver for someone else (an augmenting
 // path in a bipartite matching). Drivers and demands are named by their positions in the two lists.
-part stand_ins
+part stand_ins, proofs/matching
 
 import ./ids { DriverId }
 import ./vehicles { Kind }
@@ -18,6 +18,11 @@ pub data Demand { needs: Kind, priority: Priority, refused_by: Set<DriverId> = S
 
 fn Candidate.can_meet(self, needs: Kind, priority: Priority) -> Bool {
   @vehicle.can_serve(needs) and (@may_be_held or priority is not :reserve)
+}
+
+// The vehicle that this driver could put in the reserve. A standard one is no use to it.
+pub spec fn Candidate.reservable(self) -> Kind {
+  if @may_be_held { @vehicle } else { :standard }
 }
 
 pub spec fn Candidate.suits(self, demand: Demand) -> Bool {
@@ -65,6 +70,34 @@ pub spec fn Matching.has_driver_for(self, demand: Int) -> Bool {
   any slot in @slots { slot.demand() == demand }
 }
 
+// Whether the batch could end with these slots: they keep every promise, and every driver who has
+// been taken.
+pub spec fn Matching.can_end_as(self, ending: [Slot]) -> Bool {
+  @is_assignment(ending) and @slots.size == ending.size and every driver, slot in @slots {
+    match slot {
+      :idle => true
+      :promised(demand) => any other in ending { other.demand() == demand }
+      :taken(_) => ending[driver] == slot
+    }
+  }
+}
+
+// Whether this driver ends up with a demand that nobody else could have been spared for. That
+// excludes the rival, if there is one, and holds too of any promised driver who suits the demand.
+pub spec fn Matching.is_tied_down(self, driver: Int, rival: Int?, ending: [Slot]) -> Bool {
+  ending.get(driver)?.demand() is some(demand)
+    and @has_no_spare(demand, rival, ending)
+    and every other, slot in ending {
+      if @suits(other, demand) and slot is :promised(next) { @has_no_spare(next, rival, ending) }
+    }
+}
+
+pub spec fn Matching.has_no_spare(self, demand: Int, rival: Int?, ending: [Slot]) -> Bool {
+  every other, slot in ending {
+    if @suits(other, demand) { slot is not :idle and other != rival }
+  }
+}
+
 pub fn Matching.new(line: [Candidate], demands: [Demand]) -> Matching {
   claim result.is_valid() and every slot in result.slots { slot is :idle }
 
@@ -88,6 +121,18 @@ pub fn Matching.try_promise(edit self, demand: Size) {
   claim every slot in @slots {
     slot is :idle or slot == :promised(demand) or (old @slots).has(slot)
   }
+
+  claim every slot in old @slots { slot is :idle or @slots.has(slot) }
+
+  claim every ending: List<Slot> {
+    if @can_end_as(ending) { (old self).can_end_as(ending) }
+  }
+
+  // It's only turned down if no driver who suits it can be spared.
+  claim @slots.has(:promised(demand))
+    or (identical(self, old self) and every driver in 0..@slots.size {
+      if @suits(driver, demand) { not @is_spare(driver) }
+    })
 
   wanted = @demands[demand]
   for driver, candidate in @line {
@@ -117,6 +162,9 @@ pub fn Matching.assign(edit self, driver: Size, demand: Size) {
   require @can_spare(driver)
   proved require @is_valid() and @suits(driver, demand) and not @has_driver_for(demand)
   claim @is_valid() and @slots[driver] == :taken(demand) and @takes_only(driver, old @slots)
+  claim every other: Size {
+    @slots.has(:promised(other)) == (old @slots).has(:promised(other))
+  }
 
   @reassign(driver, :taken(demand))
 }

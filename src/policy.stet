@@ -1,6 +1,7 @@
 // The choices that are the ride service's to make.
 import json { Json }
 import time
+import ./vehicles { Kind }
 
 pub type Span = time.Seconds where it >= 0s, "can't be negative"
 
@@ -24,3 +25,17 @@ pub data Policy {
 }
 
 Policy is Json
+
+// Whether the reserve would be short without this vehicle, which is one of the pool, and the other
+// couldn't take its place. It's needed if there's room for all of its sort, or for the whole pool.
+pub spec fn Policy.reserve_needs(self, vehicle: Kind, other: Kind, pool: [Kind]) -> Bool {
+  holds_accessible = pool.count(kind => kind.is_accessible) <= @accessible_reserve
+  holds_large = pool.count(kind => kind.is_large) <= @large_reserve
+  holds_all = pool.count(kind => kind is :accessible) <= @accessible_reserve
+    and pool.count(kind => kind is :large) <= @large_reserve
+    and pool.count(kind => kind is not :standard) <= @accessible_reserve + @large_reserve
+
+  (vehicle.is_accessible and not other.is_accessible and holds_accessible)
+    or (vehicle.is_large and not other.is_large and holds_large)
+    or (vehicle is not :standard and other is :standard and holds_all)
+}

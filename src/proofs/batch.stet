@@ -1,0 +1,164 @@
+// The reasoning behind a plan's claims. Each decision is justified for every way that the batch
+// could still end, and so for the way that it does.
+part of batch
+
+// Whether the demand has a promise, or else all who suit it are needed for more important ones.
+spec fn is_settled(demand: Size, matching: Matching) -> Bool {
+  matching.slots.has(:promised(demand)) or every ending: List<Slot> {
+    if matching.can_end_as(ending) { is_crowded_out(demand, matching, ending) }
+  }
+}
+
+spec fn is_crowded_out(demand: Int, matching: Matching, ending: [Slot]) -> Bool {
+  every driver, slot in ending {
+    if matching.suits(driver, demand) {
+      matching.is_tied_down(driver, none, ending)
+        and slot.demand() is some(own)
+        and outranks(own, demand, matching.demands)
+    }
+  }
+}
+
+// Whether the demands before this (priority, position) are settled, and no others have a promise.
+spec fn has_tried(next: (Int, Int), matching: Matching) -> Bool {
+  (every slot in matching.slots {
+    slot is :idle
+      or (slot is :promised(at)
+        and matching.demands.get(at) is some(demand)
+        and (Int(demand.priority), at) < next)
+  })
+    and every at, demand in matching.demands {
+      if (Int(demand.priority), at) < next { is_settled(at, matching) }
+    }
+}
+
+proof fn settles_next(demand: Size, before: Matching, after: Matching) {
+  require before.is_valid(), demand < before.demands.size
+  require has_tried((Int(before.demands[demand].priority), demand), before)
+  require after.slots.has(:promised(demand))
+    or (identical(after, before) and every driver in 0..before.slots.size {
+      if before.suits(driver, demand) { not before.is_spare(driver) }
+    })
+
+  claim is_settled(demand, after)
+
+  if after.slots.has(:promised(demand)) { return }
+  prove every ending: List<Slot> {
+    if before.can_end_as(ending) { is_crowded_out(demand, before, ending) }
+  } by {
+    prove every driver in 0..ending.size {
+      if before.suits(driver, demand) {
+        before.is_tied_down(driver, none, ending)
+          and ending[driver].demand() is some(own)
+          and before.slots.has(:promised(own))
+      }
+    } by {
+      stays_needed(before, driver, none, ending)
+    }
+  }
+}
+
+// Whether the demands are the rides, then at most the accessible reserve, then at most the large.
+spec fn is_laid_out(demands: [Demand], rides: [Demand], split: Int, policy: Policy) -> Bool {
+  rides.size <= split <= demands.size
+    and split - rides.size <= policy.accessible_reserve
+    and demands.size - split <= policy.large_reserve
+    and every at, demand in demands {
+      if at < rides.size {
+        identical(demand, rides[at]) and demand.priority is not :reserve
+      } else {
+        demand.priority is :reserve
+          and demand.refused_by.is_empty()
+          and demand.needs == if at < split { Kind.accessible } else { Kind.large }
+      }
+    }
+}
+
+// Whether the batch is over: the rides are the slots that are taken, and the rest is the reserve.
+spec fn is_over(ending: [Slot], pairings: [Pairing], rides: [Demand]) -> Bool {
+  mirrors(pairings, ending) and every slot in ending {
+    if slot.demand() is some(demand) { (slot is :taken(_)) == (demand < rides.size) }
+  }
+}
+
+proof fn explain_open_rides(
+  promises: Matching,
+  ending: List<Slot>,
+  pairings: [Pairing],
+  rides: [Demand],
+  split: Int,
+  policy: Policy,
+) {
+  require promises.can_end_as(ending), is_over(ending, pairings, rides)
+  require is_laid_out(promises.demands, rides, split, policy)
+  require every demand in 0..promises.demands.size { is_settled(demand, promises) }
+  claim every ride in 0..rides.size {
+    is_served_in_turn(ride, pairings, promises.line, rides, policy)
+  }
+
+  prove every driver, slot in ending {
+    if slot is :promised(_) and promises.is_tied_down(driver, none, ending) {
+      is_saved(driver, none, pairings, promises.line, policy)
+    }
+  } by {
+    count_reserve(driver, none, promises, ending, pairings, rides, split, policy)
+  }
+
+  prove every ride in 0..rides.size {
+    pairings.any(pairing => pairing.ride == ride) or is_crowded_out(ride, promises, ending)
+  }
+}
+
+// A driver who is tied down to the reserve is one that it needs.
+proof fn count_reserve(
+  driver: Int,
+  rival: Int?,
+  promises: Matching,
+  ending: [Slot],
+  pairings: [Pairing],
+  rides: [Demand],
+  split: Int,
+  policy: Policy,
+) {
+  require promises.is_assignment(ending), is_over(ending, pairings, rides)
+  require is_laid_out(promises.demands, rides, split, policy)
+  require ending.get(driver) is some(:promised(_)), promises.is_tied_down(driver, rival, ending)
+  claim is_saved(driver, rival, pairings, promises.line, policy)
+
+  pool = left_for_reserve(pairings, promises.line)
+  end = promises.demands.size
+  prove pool.size == ending.size and every at, kind in pool {
+    kind == if ending[at] is :taken(_) { Kind.standard } else { promises.line[at].reservable() }
+  }
+
+  count_holders(pool, kind => kind.is_accessible, promises, ending, rides.size, split)
+  count_holders(pool, kind => kind is :accessible, promises, ending, rides.size, split)
+  count_holders(pool, kind => kind.is_large, promises, ending, split, end)
+  count_holders(pool, kind => kind is :large, promises, ending, split, end)
+  count_holders(pool, kind => kind is not :standard, promises, ending, rides.size, end)
+}
+
+// If all the vehicles of some sort hold demands in a range, they number no more than it does.
+proof fn count_holders(
+  pool: [Kind],
+  is_counted: fn(Kind) -> Bool,
+  promises: Matching,
+  ending: [Slot],
+  from: Int,
+  to: Int,
+) {
+  require promises.is_assignment(ending), pool.size == ending.size, from <= to
+  claim pool.count(is_counted) <= to - from or any at, kind in pool {
+    is_counted(kind) and not (ending[at].demand() is some(demand) and from <= demand < to)
+  }
+
+  holders = range_list(0, pool.size).filter(at => is_counted(pool[at]))
+  if holders.all(at => ending[at].demand() is some(demand) and from <= demand < to) {
+    prove every i in 0..holders.size {
+      every j in 0..i { holders[j] < holders[i] }
+    }
+
+    pigeonhole_in_range(holders, at => ending.get(at)?.demand() else -1, from, to)
+    prove holders.size == pool.count(is_counted)
+  }
+}
