@@ -308,6 +308,12 @@ pub fn Queue.dispatch(edit self, now: Moment) -> Dispatch {
       and any offer in result.offers { (old self).is_reason_for(notice, offer) }
   }
 
+  claim every notice in result.notices {
+    if notice.reason is :reserved {
+      @is_saved(notice.driver, notice.went_first, (old self).line(), now)
+    }
+  }
+
   // A pass only counts for its holder, before it expires, and at the policy's rate.
   claim every offer in result.offers {
     if offer.pass is some(number) {
@@ -366,6 +372,7 @@ pub fn Queue.dispatch(edit self, now: Moment) -> Dispatch {
   prove view.shows_line() and view.shows_requests() and view.shows_offers() and view.shows_notices()
   proof tells_the_skipped(view)
   proof serves_in_turn(view)
+  proof reserves_truly(view)
   Dispatch { offers, notices, unserved: @open_requests() }
 }
 

@@ -37,6 +37,12 @@ pub fn plan(line: [Candidate], rides: [Demand], policy: Policy, owed_to_line: Si
       and every pairing in result.pairings { pairing.driver != skip.driver }
   }
 
+  claim every skip in result.skips {
+    if skip.reason is :reserved {
+      is_saved(skip.driver, skip.went_first.driver, result.pairings, line, policy)
+    }
+  }
+
   claim keeps_pass_rate(
     result.pairings.map(pairing => pairing.by_pass),
     policy,
@@ -75,6 +81,12 @@ pub fn plan(line: [Candidate], rides: [Demand], policy: Policy, owed_to_line: Si
       every skip in own { is_accurate(skip, pairings, line, rides) }
     }
 
+    invariant every own in skips {
+      every skip in own {
+        if skip.reason is :reserved { must_tie_down(skip.driver, skip.went_first.driver, matching) }
+      }
+    }
+
     invariant keeps_pass_rate(pairings.map(pairing => pairing.by_pass), policy, owed_to_line, owed)
 
     (pairing, standings) = fill(edit matching, ride, is_pass_turn: owed == 0) else continue
@@ -84,6 +96,7 @@ pub fn plan(line: [Candidate], rides: [Demand], policy: Policy, owed_to_line: Si
   }
 
   proof explain_open_rides(promises, matching.slots, pairings, rides, split, policy)
+  proof explain_reserve(matching, pairings, rides, split, policy)
 
   Plan { pairings, skips: left_behind(skips, matching.slots), owed_to_line: owed }
 }
@@ -146,6 +159,12 @@ fn fill(edit matching: Matching, ride: Size, is_pass_turn: Bool) -> (Pairing, Li
     matching.slots == before
   }
 
+  claim if result is some((pairing, standings)) {
+    every at, standing in standings {
+      if standing is :barred(:reserved) { must_tie_down(at, pairing.driver, matching) }
+    }
+  }
+
   if not matching.release(ride) { return none }
   standings = List.filled_by(matching.line.size, driver => {
     has_offer = matching.slots[driver] is :taken(_)
@@ -157,6 +176,7 @@ fn fill(edit matching: Matching, ride: Size, is_pass_turn: Bool) -> (Pairing, Li
   }
 
   (driver, by_pass) = choose(matching.line, standings, is_pass_turn)
+  proof ties_down_the_rest(driver, matching)
   matching.assign(driver, ride)
   (Pairing { ride, driver, by_pass }, standings)
 }

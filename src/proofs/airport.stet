@@ -171,3 +171,22 @@ proof fn serves_in_turn(view: View) {
     }
   }
 }
+
+proof fn reserves_truly(view: View) {
+  require view.is_faithful()
+  require every skip in view.plan.skips {
+    if skip.reason is :reserved {
+      batch.is_saved(
+        skip.driver, skip.went_first.driver, view.plan.pairings, view.line, view.before.policy,
+      )
+    }
+  }
+
+  claim every notice in view.notices {
+    if notice.reason is :reserved {
+      view.after.is_saved(notice.driver, notice.went_first, view.ids, view.now)
+    }
+  }
+
+  relates_drivers(view)
+}

@@ -58,6 +58,32 @@ proof fn settles_next(demand: Size, before: Matching, after: Matching) {
   }
 }
 
+spec fn must_tie_down(driver: Int, rival: Int, matching: Matching) -> Bool {
+  every ending: List<Slot> {
+    if matching.can_end_as(ending) { matching.is_tied_down(driver, rival, ending) }
+  }
+}
+
+// Whoever can't be spared now is needed for something that this spare driver couldn't do.
+proof fn ties_down_the_rest(spare: Size, matching: Matching) {
+  require matching.is_valid(), matching.is_spare(spare)
+  claim every driver, slot in matching.slots {
+    slot is :taken(_) or matching.is_spare(driver) or must_tie_down(driver, spare, matching)
+  }
+
+  prove every driver, slot in matching.slots {
+    if slot is :promised(_) and not matching.is_spare(driver) {
+      must_tie_down(driver, spare, matching)
+    }
+  } by {
+    prove every ending: List<Slot> {
+      if matching.can_end_as(ending) { matching.is_tied_down(driver, spare, ending) }
+    } by {
+      stays_needed(matching, driver, spare, ending)
+    }
+  }
+}
+
 // Whether the demands are the rides, then at most the accessible reserve, then at most the large.
 spec fn is_laid_out(demands: [Demand], rides: [Demand], split: Int, policy: Policy) -> Bool {
   rides.size <= split <= demands.size
@@ -106,6 +132,39 @@ proof fn explain_open_rides(
 
   prove every ride in 0..rides.size {
     pairings.any(pairing => pairing.ride == ride) or is_crowded_out(ride, promises, ending)
+  }
+}
+
+proof fn explain_reserve(
+  matching: Matching,
+  pairings: [Pairing],
+  rides: [Demand],
+  split: Int,
+  policy: Policy,
+) {
+  require matching.is_valid(), is_over(matching.slots, pairings, rides)
+  require is_laid_out(matching.demands, rides, split, policy)
+  claim every driver, slot in matching.slots {
+    every rival in 0..matching.slots.size {
+      if must_tie_down(driver, rival, matching) {
+        if slot is :taken(ride) {
+          not matching.suits(rival, ride)
+        } else {
+          is_saved(driver, rival, pairings, matching.line, policy)
+        }
+      }
+    }
+  }
+
+  prove matching.can_end_as(matching.slots)
+  prove every driver, slot in matching.slots {
+    every rival in 0..matching.slots.size {
+      if slot is not :taken(_) and matching.is_tied_down(driver, rival, matching.slots) {
+        is_saved(driver, rival, pairings, matching.line, policy)
+      }
+    }
+  } by {
+    count_reserve(driver, rival, matching, matching.slots, pairings, rides, split, policy)
   }
 }
 
