@@ -293,6 +293,30 @@ pub fn Queue.dispatch(edit self, now: Moment) -> Dispatch {
     }
   }
 
+  // Nobody goes ahead of a driver who could have had the ride, except on a pass, and then not ahead
+  // of another holder.
+  claim every offer in result.offers {
+    every id, driver in @drivers {
+      if (old self).can_pair(id, offer.request) and driver.place < @drivers[offer.driver].place {
+        (offer.pass is not none and not @passes.has(id))
+          or was_spoken_for(id, offer, old self, self, (old self).line(), now)
+      }
+    }
+  }
+
+  // So an offer with no pass on it never leaves waiting a driver who's ahead, came no later, and
+  // has the same vehicle.
+  claim every offer in result.offers {
+    every id, driver in @drivers {
+      if offer.pass is none
+          and (old self).can_pair(id, offer.request)
+          and @is_left_ahead_of(id, offer.driver) {
+        driver.vehicle != @drivers[offer.driver].vehicle
+          or driver.arrived > @drivers[offer.driver].arrived
+      }
+    }
+  }
+
   // A driver who's left waiting ahead of an offer gets a notice.
   claim every offer in result.offers {
     every id, driver in @drivers {
@@ -372,6 +396,7 @@ pub fn Queue.dispatch(edit self, now: Moment) -> Dispatch {
   prove view.shows_line() and view.shows_requests() and view.shows_offers() and view.shows_notices()
   proof tells_the_skipped(view)
   proof serves_in_turn(view)
+  proof keeps_the_order(view)
   proof reserves_truly(view)
   Dispatch { offers, notices, unserved: @open_requests() }
 }
@@ -429,6 +454,22 @@ spec fn Queue.had_better_use(
     some(own) => @rides.get(own) is some(served) and served.comes_before(ride, @policy, now)
     none => ride.can_wait(@policy, now) and @is_saved(id, none, line, now)
   }
+}
+
+// Whether this driver got a ride that's listed before the offer's, or was needed for a ride or a
+// place in the reserve that the offer's driver couldn't have taken.
+spec fn was_spoken_for(
+  id: DriverId,
+  offer: Offer,
+  before: Queue,
+  after: Queue,
+  line: [DriverId],
+  now: Moment,
+) -> Bool {
+  own = after.drivers.get(id)?.ride else return after.is_saved(id, offer.driver, line, now)
+  before.rides.get(own) is some(ride)
+    and before.rides.get(offer.request) is some(offered)
+    and (ride.is_listed_before(offered) or not before.can_pair(offer.driver, own))
 }
 
 // The vehicle that this driver could put in the reserve. A standard one is no use to it.

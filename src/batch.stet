@@ -28,6 +28,14 @@ pub fn plan(line: [Candidate], rides: [Demand], policy: Policy, owed_to_line: Si
     every ahead in 0..pairing.driver { result.answers(ahead) }
   }
 
+  claim every pairing in result.pairings {
+    every other in 0..line.size {
+      if has_precedence(other, pairing, line) {
+        is_excused(other, pairing, result.pairings, line, rides, policy)
+      }
+    }
+  }
+
   claim every ride in 0..rides.size {
     is_served_in_turn(ride, result.pairings, line, rides, policy)
   }
@@ -87,6 +95,12 @@ pub fn plan(line: [Candidate], rides: [Demand], policy: Policy, owed_to_line: Si
       }
     }
 
+    invariant every pairing in pairings {
+      every other in 0..line.size {
+        if has_precedence(other, pairing, line) { is_out_of_reach(other, pairing, matching) }
+      }
+    }
+
     invariant keeps_pass_rate(pairings.map(pairing => pairing.by_pass), policy, owed_to_line, owed)
 
     (pairing, standings) = fill(edit matching, ride, is_pass_turn: owed == 0) else continue
@@ -96,6 +110,7 @@ pub fn plan(line: [Candidate], rides: [Demand], policy: Policy, owed_to_line: Si
   }
 
   proof explain_open_rides(promises, matching.slots, pairings, rides, split, policy)
+  proof explain_order(matching, pairings, rides, split, policy)
   proof explain_reserve(matching, pairings, rides, split, policy)
 
   Plan { pairings, skips: left_behind(skips, matching.slots), owed_to_line: owed }
@@ -165,6 +180,14 @@ fn fill(edit matching: Matching, ride: Size, is_pass_turn: Bool) -> (Pairing, Li
     }
   }
 
+  claim if result is some((pairing, _)) {
+    every other in 0..before.size {
+      if has_precedence(other, pairing, matching.line) and matching.suits(other, ride) {
+        before[other] is :taken(_) or must_tie_down(other, pairing.driver, matching)
+      }
+    }
+  }
+
   if not matching.release(ride) { return none }
   standings = List.filled_by(matching.line.size, driver => {
     has_offer = matching.slots[driver] is :taken(_)
@@ -224,6 +247,38 @@ pub spec fn is_served_in_turn(
         or (demand.priority is :ordinary and is_saved(driver, none, pairings, line, policy))
     }
   }
+}
+
+// Whether this driver has a better right to the ride than the one who got it, other things being
+// equal. A pass only puts its holder ahead of those who have none.
+pub spec fn has_precedence(driver: Int, pairing: Pairing, line: [Candidate]) -> Bool {
+  line.get(driver) is some(candidate)
+    and driver < pairing.driver
+    and (candidate.has_pass or not pairing.by_pass)
+}
+
+// Whether this driver couldn't have had the ride: it doesn't suit them, they got an earlier one, or
+// they were needed for something that the driver who got it couldn't do.
+pub spec fn is_excused(
+  driver: Int,
+  pairing: Pairing,
+  pairings: [Pairing],
+  line: [Candidate],
+  rides: [Demand],
+  policy: Policy,
+) -> Bool {
+  not suits(driver, pairing.ride, line, rides)
+    or is_saved(driver, pairing.driver, pairings, line, policy)
+    or any own in pairings {
+      own.driver == driver
+        and (own.ride < pairing.ride or not suits(pairing.driver, own.ride, line, rides))
+    }
+}
+
+spec fn suits(driver: Int, ride: Int, line: [Candidate], rides: [Demand]) -> Bool {
+  line.get(driver) is some(candidate)
+    and rides.get(ride) is some(demand)
+    and candidate.suits(demand)
 }
 
 // Whether one demand is served before another, when there aren't enough vehicles for both.
@@ -352,6 +407,9 @@ fn choose(line: [Candidate], standings: [Standing], is_pass_turn: Bool) -> (Size
   claim standings[result.0] is :eligible and (not result.1 or line[result.0].has_pass)
   claim result.1 == standings[..result.0].has(:eligible)
   claim is_pass_turn or not result.1
+  claim every ahead in 0..result.0 {
+    if standings[ahead] is :eligible { not line[ahead].has_pass }
+  }
 
   first = standings.find(:eligible) else panic("a promised ride has a driver")
   if is_pass_turn {

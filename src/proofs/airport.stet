@@ -21,6 +21,7 @@ spec fn View.shows_line(self) -> Bool {
       @before.drivers.get(id) is some(driver)
         and driver.ride is none
         and @line[at].id == id
+        and @line[at].has_pass == @after.passes.has(id)
         and @line[at].vehicle == driver.vehicle
         and @line[at].may_be_held == (@now - driver.arrived < @before.policy.max_driver_hold)
     })
@@ -189,4 +190,49 @@ proof fn reserves_truly(view: View) {
   }
 
   relates_drivers(view)
+}
+
+proof fn keeps_the_order(view: View) {
+  spec (before, after, pairings) = (view.before, view.after, view.plan.pairings)
+
+  require view.is_faithful()
+  require every pairing in pairings {
+    every other in 0..view.line.size {
+      if batch.has_precedence(other, pairing, view.line) {
+        batch.is_excused(other, pairing, pairings, view.line, view.demands, before.policy)
+      }
+    }
+  }
+
+  claim every offer in view.offers {
+    every id, driver in after.drivers {
+      if before.can_pair(id, offer.request) and driver.place < after.drivers[offer.driver].place {
+        (offer.pass is not none and not after.passes.has(id))
+          or was_spoken_for(id, offer, before, after, view.ids, view.now)
+      }
+    }
+  }
+
+  relates_excuses(view)
+  relates_drivers(view)
+}
+
+proof fn relates_excuses(view: View) {
+  spec (before, after, pairings) = (view.before, view.after, view.plan.pairings)
+
+  require view.is_faithful()
+
+  claim every i, offer in view.offers {
+    every at, id in view.ids {
+      if before.can_pair(id, offer.request)
+          and batch.is_excused(at, pairings[i], pairings, view.line, view.demands, before.policy) {
+        was_spoken_for(id, offer, before, after, view.ids, view.now)
+      }
+    }
+  }
+
+  relates_drivers(view)
+  prove every pairing in pairings {
+    after.drivers[view.ids[pairing.driver]].ride == view.requests[pairing.ride]
+  }
 }

@@ -64,6 +64,12 @@ spec fn must_tie_down(driver: Int, rival: Int, matching: Matching) -> Bool {
   }
 }
 
+spec fn is_out_of_reach(driver: Int, pairing: Pairing, matching: Matching) -> Bool {
+  not matching.suits(driver, pairing.ride)
+    or (matching.slots.get(driver) is some(:taken(own)) and own < pairing.ride)
+    or must_tie_down(driver, pairing.driver, matching)
+}
+
 // Whoever can't be spared now is needed for something that this spare driver couldn't do.
 proof fn ties_down_the_rest(spare: Size, matching: Matching) {
   require matching.is_valid(), matching.is_spare(spare)
@@ -166,6 +172,26 @@ proof fn explain_reserve(
   } by {
     count_reserve(driver, rival, matching, matching.slots, pairings, rides, split, policy)
   }
+}
+
+proof fn explain_order(
+  matching: Matching,
+  pairings: [Pairing],
+  rides: [Demand],
+  split: Int,
+  policy: Policy,
+) {
+  require matching.is_valid(), is_over(matching.slots, pairings, rides)
+  require is_laid_out(matching.demands, rides, split, policy)
+  claim every pairing in pairings {
+    every driver in 0..matching.line.size {
+      if is_out_of_reach(driver, pairing, matching) {
+        is_excused(driver, pairing, pairings, matching.line, rides, policy)
+      }
+    }
+  }
+
+  explain_reserve(matching, pairings, rides, split, policy)
 }
 
 // A driver who is tied down to the reserve is one that it needs.
