@@ -350,12 +350,20 @@ pub fn Queue.dispatch(edit self, now: Moment) -> Dispatch {
     @passes.get(id) == if now < pass.expires { pass } else { none }
   }
 
-  claim batch.keeps_pass_rate(
-    result.offers.map(offer => offer.pass is not none),
-    @policy,
-    old @owed_to_line,
-    @owed_to_line,
-  )
+  claim batch.keeps_pass_rate(marks(result.offers), @policy, old @owed_to_line, @owed_to_line)
+
+  // Whenever the rate allows a pass, the ride goes to a holder, if any could have had it.
+  claim batch.owes_no_more(marks(result.offers), @policy, old @owed_to_line, @owed_to_line)
+  claim every at, offer in result.offers {
+    if batch.allows_pass(at, marks(result.offers), @policy, old @owed_to_line)
+        and not @passes.has(offer.driver) {
+      every id, _ in @passes {
+        if (old self).can_pair(id, offer.request) {
+          was_spoken_for(id, offer, old self, self, (old self).line(), now)
+        }
+      }
+    }
+  }
 
   @passes.retain((_, pass) => now < pass.expires)
   requests = @open_requests()
@@ -395,7 +403,9 @@ pub fn Queue.dispatch(edit self, now: Moment) -> Dispatch {
 
   prove view.shows_line() and view.shows_requests() and view.shows_offers() and view.shows_notices()
   proof tells_the_skipped(view)
+  prove marks(offers) == plan.pairings.map(pairing => pairing.by_pass)
   proof serves_in_turn(view)
+  proof gives_passes_turns(view)
   proof keeps_the_order(view)
   proof reserves_truly(view)
   Dispatch { offers, notices, unserved: @open_requests() }
@@ -535,6 +545,9 @@ spec fn only_makes(before: Queue, after: Queue, offers: [Offer]) -> Bool {
         and (ride.driver == was.driver or any offer in offers { offer.request == id })
     })
 }
+
+// Which of the offers are made on a pass.
+spec fn marks(offers: [Offer]) -> [Bool] { offers.map(offer => offer.pass is not none) }
 
 spec fn are_apart(offers: [Offer]) -> Bool {
   every i in 0..offers.size {

@@ -36,6 +36,14 @@ pub fn plan(line: [Candidate], rides: [Demand], policy: Policy, owed_to_line: Si
     }
   }
 
+  claim gives_passes_turns(result.pairings, line, rides, policy, owed_to_line)
+  claim owes_no_more(
+    result.pairings.map(pairing => pairing.by_pass),
+    policy,
+    owed_to_line,
+    result.owed_to_line,
+  )
+
   claim every ride in 0..rides.size {
     is_served_in_turn(ride, result.pairings, line, rides, policy)
   }
@@ -101,6 +109,13 @@ pub fn plan(line: [Candidate], rides: [Demand], policy: Policy, owed_to_line: Si
       }
     }
 
+    invariant every at, pairing in pairings {
+      if allows_pass(at, pairings.map(each => each.by_pass), policy, owed_to_line) {
+        misses_no_holder(pairing, matching)
+      }
+    }
+
+    invariant owes_no_more(pairings.map(pairing => pairing.by_pass), policy, owed_to_line, owed)
     invariant keeps_pass_rate(pairings.map(pairing => pairing.by_pass), policy, owed_to_line, owed)
 
     (pairing, standings) = fill(edit matching, ride, is_pass_turn: owed == 0) else continue
@@ -148,8 +163,8 @@ fn fill(edit matching: Matching, ride: Size, is_pass_turn: Bool) -> (Pairing, Li
   spec before = (old matching).slots
 
   claim matching.is_valid() and (result is not none) == before.has(:promised(ride))
-  claim every other: Size {
-    matching.slots.has(:promised(other)) == (other != ride and before.has(:promised(other)))
+  claim every slot in matching.slots {
+    if slot is :promised(other) { other != ride and before.has(slot) }
   }
 
   claim every ending: List<Slot> {
@@ -182,7 +197,11 @@ fn fill(edit matching: Matching, ride: Size, is_pass_turn: Bool) -> (Pairing, Li
 
   claim if result is some((pairing, _)) {
     every other in 0..before.size {
-      if has_precedence(other, pairing, matching.line) and matching.suits(other, ride) {
+      if matching.suits(other, ride)
+          and (has_precedence(other, pairing, matching.line)
+            or (is_pass_turn
+              and matching.line[other].has_pass
+              and not matching.line[pairing.driver].has_pass)) {
         before[other] is :taken(_) or must_tie_down(other, pairing.driver, matching)
       }
     }
@@ -372,6 +391,43 @@ pub spec fn keeps_pass_rate(
   }
 }
 
+// Whether the line is owed no more than the rate asks, so that a pass's turn does come.
+pub spec fn owes_no_more(
+  by_pass: [Bool],
+  policy: Policy,
+  owed_before: Int,
+  owed_after: Int,
+) -> Bool {
+  owed_after <= max(owed_before - by_pass.size, 0) or any i in 0..by_pass.size {
+    by_pass[i] and owed_after <= policy.ordinary_offers_per_pass - (by_pass.size - 1 - i)
+  }
+}
+
+// Whether the rate would let the offer at this position be made by a pass.
+pub spec fn allows_pass(at: Int, by_pass: [Bool], policy: Policy, owed_before: Int) -> Bool {
+  at >= owed_before and every earlier in 0..by_pass.size {
+    if earlier < at and by_pass[earlier] { at - earlier > policy.ordinary_offers_per_pass }
+  }
+}
+
+// Whether each offer that the rate allows a pass goes to a holder, if any could have had it.
+pub spec fn gives_passes_turns(
+  pairings: [Pairing],
+  line: [Candidate],
+  rides: [Demand],
+  policy: Policy,
+  owed_before: Int,
+) -> Bool {
+  every at, pairing in pairings {
+    if allows_pass(at, pairings.map(each => each.by_pass), policy, owed_before)
+        and line.get(pairing.driver)?.has_pass == false {
+      every holder, candidate in line {
+        if candidate.has_pass { is_excused(holder, pairing, pairings, line, rides, policy) }
+      }
+    }
+  }
+}
+
 pub spec fn is_one_to_one(pairings: [Pairing]) -> Bool {
   every i in 0..pairings.size {
     every j in 0..i {
@@ -403,10 +459,14 @@ fn standing(candidate: Candidate, ride: Demand, has_offer: Bool, is_spare: Bool)
 // Returns the first eligible driver, or on a pass's turn the first who holds one, and whether that
 // put them ahead of anyone.
 fn choose(line: [Candidate], standings: [Standing], is_pass_turn: Bool) -> (Size, Bool) {
-  proved require standings.has(:eligible)
+  proved require standings.has(:eligible) and standings.size == line.size
   claim standings[result.0] is :eligible and (not result.1 or line[result.0].has_pass)
   claim result.1 == standings[..result.0].has(:eligible)
   claim is_pass_turn or not result.1
+  claim if is_pass_turn and not line[result.0].has_pass {
+    every at, candidate in line { standings[at] is not :eligible or not candidate.has_pass }
+  }
+
   claim every ahead in 0..result.0 {
     if standings[ahead] is :eligible { not line[ahead].has_pass }
   }

@@ -217,6 +217,29 @@ proof fn keeps_the_order(view: View) {
   relates_drivers(view)
 }
 
+proof fn gives_passes_turns(view: View) {
+  spec (before, after) = (view.before, view.after)
+
+  require view.is_faithful()
+  require batch.gives_passes_turns(
+    view.plan.pairings, view.line, view.demands, before.policy, before.owed_to_line,
+  )
+
+  claim every at, offer in view.offers {
+    if batch.allows_pass(at, marks(view.offers), before.policy, before.owed_to_line)
+        and not after.passes.has(offer.driver) {
+      every id, _ in after.passes {
+        if before.can_pair(id, offer.request) {
+          was_spoken_for(id, offer, before, after, view.ids, view.now)
+        }
+      }
+    }
+  }
+
+  prove marks(view.offers) == view.plan.pairings.map(pairing => pairing.by_pass)
+  relates_excuses(view)
+}
+
 proof fn relates_excuses(view: View) {
   spec (before, after, pairings) = (view.before, view.after, view.plan.pairings)
 

@@ -70,6 +70,12 @@ spec fn is_out_of_reach(driver: Int, pairing: Pairing, matching: Matching) -> Bo
     or must_tie_down(driver, pairing.driver, matching)
 }
 
+spec fn misses_no_holder(pairing: Pairing, matching: Matching) -> Bool {
+  matching.line.get(pairing.driver)?.has_pass == true or every holder, candidate in matching.line {
+    if candidate.has_pass { is_out_of_reach(holder, pairing, matching) }
+  }
+}
+
 // Whoever can't be spared now is needed for something that this spare driver couldn't do.
 proof fn ties_down_the_rest(spare: Size, matching: Matching) {
   require matching.is_valid(), matching.is_spare(spare)
