@@ -293,6 +293,16 @@ pub fn Queue.dispatch(edit self, now: Moment) -> Dispatch {
     }
   }
 
+  // A rider who can still wait only gets a scarce vehicle if the reserve is full without it.
+  claim every offer in result.offers {
+    if @rides[offer.request].can_wait(@policy, now) {
+      @policy.reserve_can_spare(
+        @reservable(offer.driver, now),
+        @left_for_reserve((old self).line(), now),
+      )
+    }
+  }
+
   // Nobody goes ahead of a driver who could have had the ride, except on a pass, and then not ahead
   // of another holder.
   claim every offer in result.offers {
@@ -405,6 +415,7 @@ pub fn Queue.dispatch(edit self, now: Moment) -> Dispatch {
   proof tells_the_skipped(view)
   prove marks(offers) == plan.pairings.map(pairing => pairing.by_pass)
   proof serves_in_turn(view)
+  proof spares_the_reserve(view)
   proof gives_passes_turns(view)
   proof keeps_the_order(view)
   proof reserves_truly(view)

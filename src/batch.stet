@@ -44,6 +44,10 @@ pub fn plan(line: [Candidate], rides: [Demand], policy: Policy, owed_to_line: Si
     result.owed_to_line,
   )
 
+  claim every pairing in result.pairings {
+    spares_reserve(pairing, result.pairings, line, rides, policy)
+  }
+
   claim every ride in 0..rides.size {
     is_served_in_turn(ride, result.pairings, line, rides, policy)
   }
@@ -126,6 +130,7 @@ pub fn plan(line: [Candidate], rides: [Demand], policy: Policy, owed_to_line: Si
 
   proof explain_open_rides(promises, matching.slots, pairings, rides, split, policy)
   proof explain_order(matching, pairings, rides, split, policy)
+  proof explain_spared(promises, matching.slots, pairings, rides, split, policy)
   proof explain_reserve(matching, pairings, rides, split, policy)
 
   Plan { pairings, skips: left_behind(skips, matching.slots), owed_to_line: owed }
@@ -298,6 +303,19 @@ spec fn suits(driver: Int, ride: Int, line: [Candidate], rides: [Demand]) -> Boo
   line.get(driver) is some(candidate)
     and rides.get(ride) is some(demand)
     and candidate.suits(demand)
+}
+
+// Whether the ride is urgent, or the reserve is full without its vehicle.
+pub spec fn spares_reserve(
+  pairing: Pairing,
+  pairings: [Pairing],
+  line: [Candidate],
+  rides: [Demand],
+  policy: Policy,
+) -> Bool {
+  if rides.get(pairing.ride)?.priority == :ordinary and line.get(pairing.driver) is some(chosen) {
+    policy.reserve_can_spare(chosen.reservable(), left_for_reserve(pairings, line))
+  }
 }
 
 // Whether one demand is served before another, when there aren't enough vehicles for both.

@@ -26,6 +26,12 @@ pub data Policy {
 
 Policy is Json
 
+// Whether the pool fills the reserve for each sort of rider that this vehicle could have served.
+pub spec fn Policy.reserve_can_spare(self, vehicle: Kind, pool: [Kind]) -> Bool {
+  (not vehicle.is_accessible or pool.count(kind => kind.is_accessible) >= @accessible_reserve)
+    and (not vehicle.is_large or pool.count(kind => kind.is_large) >= @large_reserve)
+}
+
 // Whether the reserve would be short without this vehicle, which is one of the pool, and the other
 // couldn't take its place. It's needed if there's room for all of its sort, or for the whole pool.
 pub spec fn Policy.reserve_needs(self, vehicle: Kind, other: Kind, pool: [Kind]) -> Bool {

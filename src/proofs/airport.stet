@@ -192,6 +192,26 @@ proof fn reserves_truly(view: View) {
   relates_drivers(view)
 }
 
+proof fn spares_the_reserve(view: View) {
+  spec (after, pairings) = (view.after, view.plan.pairings)
+
+  require view.is_faithful()
+  require every pairing in pairings {
+    batch.spares_reserve(pairing, pairings, view.line, view.demands, after.policy)
+  }
+
+  claim every offer in view.offers {
+    if after.rides[offer.request].can_wait(after.policy, view.now) {
+      after.policy.reserve_can_spare(
+        after.reservable(offer.driver, view.now),
+        after.left_for_reserve(view.ids, view.now),
+      )
+    }
+  }
+
+  relates_drivers(view)
+}
+
 proof fn keeps_the_order(view: View) {
   spec (before, after, pairings) = (view.before, view.after, view.plan.pairings)
 

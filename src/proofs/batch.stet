@@ -200,6 +200,118 @@ proof fn explain_order(
   explain_reserve(matching, pairings, rides, split, policy)
 }
 
+proof fn explain_spared(
+  promises: Matching,
+  ending: List<Slot>,
+  pairings: [Pairing],
+  rides: [Demand],
+  split: Int,
+  policy: Policy,
+) {
+  spec line = promises.line
+
+  require promises.can_end_as(ending), is_over(ending, pairings, rides)
+  require is_laid_out(promises.demands, rides, split, policy)
+  require split - rides.size
+    == min(policy.accessible_reserve, line.count(each => each.vehicle.can_serve(:accessible)))
+  require promises.demands.size - split
+    == min(policy.large_reserve, line.count(each => each.vehicle.can_serve(:large)))
+  require every demand in 0..promises.demands.size { is_settled(demand, promises) }
+
+  claim every pairing in pairings { spares_reserve(pairing, pairings, line, rides, policy) }
+
+  pool = left_for_reserve(pairings, line)
+  prove pool.size == ending.size and every at, kind in pool {
+    kind == if ending[at] is :taken(_) { Kind.standard } else { line[at].reservable() }
+  }
+
+  prove every pairing in pairings { spares_reserve(pairing, pairings, line, rides, policy) } by {
+    if rides[pairing.ride].priority is :ordinary {
+      prove every demand in rides.size..promises.demands.size {
+        if promises.suits(pairing.driver, demand) {
+          any slot in ending { slot == :promised(demand) }
+        }
+      } by {
+        prove is_settled(demand, promises)
+        prove not is_crowded_out(demand, promises, ending)
+      }
+
+      if line[pairing.driver].reservable().is_accessible {
+        count_places(pool, kind => kind.is_accessible, ending, rides.size, split)
+        count_fewer(
+          pool,
+          kind => kind.is_accessible,
+          line,
+          each => each.vehicle.can_serve(:accessible),
+          pairing.driver,
+        )
+      }
+
+      if line[pairing.driver].reservable().is_large {
+        count_places(pool, kind => kind.is_large, ending, split, promises.demands.size)
+        count_fewer(
+          pool,
+          kind => kind.is_large,
+          line,
+          each => each.vehicle.can_serve(:large),
+          pairing.driver,
+        )
+      }
+    }
+  }
+}
+
+// If each demand in a range is promised a vehicle of some sort, there are at least that many.
+proof fn count_places(
+  pool: [Kind],
+  is_counted: fn(Kind) -> Bool,
+  ending: [Slot],
+  from: Int,
+  to: Int,
+) {
+  require pool.size == ending.size, from <= to
+  require every demand in from..to {
+    any at, slot in ending { slot.demand() == demand and is_counted(pool[at]) }
+  }
+
+  claim pool.count(is_counted) >= to - from
+
+  holders = range_list(0, pool.size).filter(at => is_counted(pool[at]))
+  held = holders.map(at => ending.get(at)?.demand() else -1)
+  prove every at, slot in ending {
+    if is_counted(pool[at]) { holders.has(at) and held.has(slot.demand() else -1) }
+  }
+
+  prove every demand in from..to { held.has(demand) } by {
+    if range_list(0, pool.size)
+          .first_where(at => ending[at].demand() == demand and is_counted(pool[at]))
+        is some(at) {
+      prove held.has(ending[at].demand() else -1)
+    }
+  }
+
+  pigeonhole(range_list(from, to), demand => demand, held)
+  prove holders.size == pool.count(is_counted)
+}
+
+// The pool counts fewer of a sort than the line, if one of that sort has been taken.
+proof fn count_fewer(
+  pool: [Kind],
+  in_pool: fn(Kind) -> Bool,
+  line: [Candidate],
+  in_line: fn(Candidate) -> Bool,
+  taken: Int,
+) {
+  require pool.size == line.size, 0 <= taken < line.size
+  require every at, kind in pool { not in_pool(kind) or in_line(line[at]) }
+  require in_line(line[taken]), not in_pool(pool[taken])
+  claim pool.count(in_pool) < line.count(in_line)
+
+  prove every n in 0..=pool.size {
+    pool[..n].count(in_pool) + (if taken < n { 1 } else { 0 }) <= line[..n].count(in_line)
+  }
+}
+
 // A driver who is tied down to the reserve is one that it needs.
 proof fn count_reserve(
   driver: Int,
