@@ -270,6 +270,8 @@ pub fn Queue.request(edit self, request: RequestId, needs: Kind, now: Moment) {
 
 // Matches the open requests with the waiting drivers.
 pub fn Queue.dispatch(edit self, now: Moment) -> Dispatch {
+  claim terminates
+  claim never panics
   claim are_apart(result.offers)
   claim every offer in result.offers { (old self).can_offer(offer) and @holds(offer) }
   claim only_makes(old self, self, result.offers)

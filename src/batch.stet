@@ -22,6 +22,8 @@ pub data Plan { pairings: List<Pairing>, skips: List<Skip>, owed_to_line: Size }
 // counts until `owed_to_line` more ordinary offers have been made.
 pub fn plan(line: [Candidate], rides: [Demand], policy: Policy, owed_to_line: Size) -> Plan {
   proved require every ride in rides { ride.priority is not :reserve }
+  claim never panics
+  claim terminates
   claim every pairing in result.pairings { is_allowed(pairing, line, rides) }
   claim is_one_to_one(result.pairings)
   claim every pairing in result.pairings {
@@ -138,6 +140,10 @@ pub fn plan(line: [Candidate], rides: [Demand], policy: Policy, owed_to_line: Si
 
 // A batch's offers go out together, so nobody went before a driver who got one.
 fn left_behind(skips: [List<Skip>], slots: [Slot]) -> List<Skip> {
+  proved require every own in skips {
+    every skip in own { skip.driver < slots.size }
+  }
+
   claim every skip in result {
     slots[skip.driver] is not :taken(_) and any own in skips { own.has(skip) }
   }
@@ -508,6 +514,7 @@ spec fn is_noted(skips: [List<Skip>], driver: Int) -> Bool {
 // Records why each driver ahead of the chosen one was passed over. A driver hears each reason once
 // in a batch, about the first ride that it applied to.
 fn note_skips(edit skips: [List<Skip>], standings: [Standing], went_first: Pairing) {
+  proved require went_first.driver < skips.size == standings.size
   proved require every at in 0..skips.size { skips[at].is_empty() or is_noted(skips, at) }
   claim every at in 0..skips.size { skips[at].is_empty() or is_noted(skips, at) }
   claim every at in 0..skips.size {

@@ -116,7 +116,7 @@ pub fn Matching.can_spare(self, driver: Size) -> Bool {
 
 // Promises the demand a vehicle, unless that would break an earlier promise.
 pub fn Matching.try_promise(edit self, demand: Size) {
-  proved require @is_valid() and not @has_driver_for(demand)
+  proved require @is_valid() and demand < @demands.size and not @has_driver_for(demand)
   claim @is_valid()
   claim every slot in @slots {
     slot is :idle or slot == :promised(demand) or (old @slots).has(slot)
@@ -199,6 +199,7 @@ fn Matching.reassign(edit self, driver: Size, role: Slot) {
   var at = driver
   var displaced = replace(edit @slots[at], role)
   while displaced is not :idle {
+    decreases before.hops(at)
     invariant @is_assignment(@slots) and @slots[driver] == role
     invariant before.is_spare(at) and displaced == before.slots[at]
     invariant before.hops(at) <= before.hops(driver)

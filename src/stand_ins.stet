@@ -47,6 +47,8 @@ spec fn Matching.misses_nobody(self) -> Bool {
   }
 }
 
+spec fn Matching.count_unlinked(self) -> Int { @stand_ins.count(stand_in => stand_in is none) }
+
 data Promise { driver: Size, demand: Size }
 
 // The promises that have no stand-in yet, grouped by what they need.
@@ -102,6 +104,7 @@ fn Matching.find_stand_ins(edit self) {
   }
 
   while not uncovered.is_empty() and spare.pop() is some(stand_in) {
+    decreases (@count_unlinked(), spare.size)
     invariant @can_stand_in() and @lists_only(uncovered)
     invariant every at in spare { @is_spare(at) }
     invariant every at in 0..@slots.size { @is_listed(at, uncovered) }
@@ -110,7 +113,9 @@ fn Matching.find_stand_ins(edit self) {
     }
 
     candidate = @line[stand_in]
+    spec progress = (@count_unlinked(), spare.size)
     for (needs, priority), edit promises in uncovered {
+      invariant (@count_unlinked(), spare.size) <= progress
       invariant @can_stand_in() and @lists_only(uncovered)
       invariant @is_spare(stand_in) and every at in spare { @is_spare(at) }
       invariant every at in 0..@slots.size { @is_listed(at, uncovered) }
@@ -142,6 +147,8 @@ fn Matching.cover(edit self, edit promises: List<Promise>, stand_in: Size, edit 
   }
 
   claim @can_stand_in()
+  claim @count_unlinked() <= (old self).count_unlinked()
+  claim @count_unlinked() < (old self).count_unlinked() or spare.size == (old spare).size
   claim every at in 0..@slots.size {
     @is_spare(at) == (old self).is_spare(at)
       or (spare.has(at) and @is_spare(at) and any promise in old promises { promise.driver == at })
@@ -160,6 +167,9 @@ fn Matching.cover(edit self, edit promises: List<Promise>, stand_in: Size, edit 
   link = StandIn { driver: stand_in, hops: proof_only(Hops { count: @hops(stand_in) + 1 }) }
   for done, promise in promises {
     invariant @can_stand_in()
+    invariant @count_unlinked() <= (old self).count_unlinked()
+    invariant @count_unlinked() < (old self).count_unlinked()
+      or (spare.size == (old spare).size and identical(@stand_ins, old @stand_ins))
     invariant every at in 0..@slots.size {
       identical(@stand_ins[at], (old @stand_ins)[at])
         or (identical(@stand_ins[at], link)
