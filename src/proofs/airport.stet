@@ -87,10 +87,6 @@ proof fn relates_drivers(view: View) {
 
   claim view.after.left_for_reserve(view.ids, view.now)
     == batch.left_for_reserve(view.plan.pairings, view.line)
-
-  prove every i in 0..view.ids.size {
-    every j in 0..i { view.ids[i] != view.ids[j] }
-  }
 }
 
 proof fn tells_the_skipped(view: View) {
@@ -120,18 +116,8 @@ proof fn tells_the_skipped(view: View) {
   }
 
   relates_drivers(view)
-  prove every at, id in view.ids {
-    if plan.answers(at) and after.drivers[id].ride is none {
-      any notice in view.notices { notice.driver == id }
-    }
-  }
 
   prove every id, driver in after.drivers { driver.ride is not none or view.ids.has(id) }
-  prove every offer in view.offers {
-    every at, id in view.ids {
-      if after.is_left_ahead_of(id, offer.driver) { plan.answers(at) }
-    }
-  }
 }
 
 proof fn serves_in_turn(view: View) {
@@ -275,7 +261,4 @@ proof fn relates_excuses(view: View) {
   }
 
   relates_drivers(view)
-  prove every pairing in pairings {
-    after.drivers[view.ids[pairing.driver]].ride == view.requests[pairing.ride]
-  }
 }

@@ -141,10 +141,6 @@ proof fn explain_open_rides(
   } by {
     count_reserve(driver, none, promises, ending, pairings, rides, split, policy)
   }
-
-  prove every ride in 0..rides.size {
-    pairings.any(pairing => pairing.ride == ride) or is_crowded_out(ride, promises, ending)
-  }
 }
 
 proof fn explain_reserve(
@@ -168,7 +164,6 @@ proof fn explain_reserve(
     }
   }
 
-  prove matching.can_end_as(matching.slots)
   prove every driver, slot in matching.slots {
     every rival in 0..matching.slots.size {
       if slot is not :taken(_) and matching.is_tied_down(driver, rival, matching.slots) {
@@ -306,10 +301,6 @@ proof fn count_fewer(
   require every at, kind in pool { not in_pool(kind) or in_line(line[at]) }
   require in_line(line[taken]), not in_pool(pool[taken])
   claim pool.count(in_pool) < line.count(in_line)
-
-  prove every n in 0..=pool.size {
-    pool[..n].count(in_pool) + (if taken < n { 1 } else { 0 }) <= line[..n].count(in_line)
-  }
 }
 
 // A driver who is tied down to the reserve is one that it needs.
@@ -357,11 +348,6 @@ proof fn count_holders(
 
   holders = range_list(0, pool.size).filter(at => is_counted(pool[at]))
   if holders.all(at => ending[at].demand() is some(demand) and from <= demand < to) {
-    prove every i in 0..holders.size {
-      every j in 0..i { holders[j] < holders[i] }
-    }
-
     pigeonhole_in_range(holders, at => ending.get(at)?.demand() else -1, from, to)
-    prove holders.size == pool.count(is_counted)
   }
 }

@@ -34,7 +34,6 @@ proof fn only_trade_promises(matching: Matching, ending: [Slot]) {
       and ending[heir(matching, driver, ending)].demand() == matching.uncovered_promise(driver)
   }
 
-  prove every driver in needed { needed.has(heir(matching, driver, ending)) }
   prove every i in 0..needed.size {
     every j in 0..i { needed[j] < needed[i] }
   }
