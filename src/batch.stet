@@ -124,8 +124,18 @@ pub fn plan(line: [Candidate], rides: [Demand], policy: Policy, owed_to_line: Si
     invariant owes_no_more(pairings.map(pairing => pairing.by_pass), policy, owed_to_line, owed)
     invariant keeps_pass_rate(pairings.map(pairing => pairing.by_pass), policy, owed_to_line, owed)
 
+    // The count of what's owed is 0 whenever the rate allows a pass.
+    spec marks = pairings.map(each => each.by_pass)
+    prove owed == 0 or not allows_pass(marks.size, marks, policy, owed_to_line)
     (pairing, standings) = fill(edit matching, ride, is_pass_turn: owed == 0) else continue
     owed = if pairing.by_pass { policy.ordinary_offers_per_pass } else { max(owed - 1, 0) }
+
+    // Each earlier offer's turn is unchanged by this one.
+    prove every at in 0..=marks.size {
+      allows_pass(at, marks + [pairing.by_pass], policy, owed_to_line)
+        == allows_pass(at, marks, policy, owed_to_line)
+    }
+
     pairings.push(pairing)
     note_skips(edit skips, standings, pairing)
   }
