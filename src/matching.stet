@@ -82,8 +82,9 @@ pub spec fn Matching.can_end_as(self, ending: [Slot]) -> Bool {
   }
 }
 
-// Whether this driver ends up with a demand that nobody else could have been spared for. That
-// excludes the rival, if there is one, and holds too of any promised driver who suits the demand.
+// Whether this driver ends up with a demand that suits neither an idle driver nor the rival. The
+// same goes for the promise of anyone who could take it over, which is far enough for two sorts of
+// reserve.
 pub spec fn Matching.is_tied_down(self, driver: Int, rival: Int?, ending: [Slot]) -> Bool {
   ending.get(driver)?.demand() is some(demand)
     and @has_no_spare(demand, rival, ending)

@@ -116,7 +116,6 @@ proof fn tells_the_skipped(view: View) {
   }
 
   relates_drivers(view)
-
   prove every id, driver in after.drivers { driver.ride is not none or view.ids.has(id) }
 }
 

@@ -112,6 +112,16 @@ spec fn is_laid_out(demands: [Demand], rides: [Demand], split: Int, policy: Poli
     }
 }
 
+// Whether the pairings are just the slots that are taken.
+spec fn mirrors(pairings: [Pairing], slots: [Slot]) -> Bool {
+  (every pairing in pairings { slots.get(pairing.driver) == :taken(pairing.ride) })
+    and every driver, slot in slots {
+      if slot is :taken(_) {
+        any pairing in pairings { pairing.driver == driver }
+      }
+    }
+}
+
 // Whether the batch is over: the rides are the slots that are taken, and the rest is the reserve.
 spec fn is_over(ending: [Slot], pairings: [Pairing], rides: [Demand]) -> Bool {
   mirrors(pairings, ending) and every slot in ending {
