@@ -100,7 +100,12 @@ pub type Queue {
     }
   }
 
-pub fn Queue.new(policy: Policy = Policy {}) -> Queue { Queue { policy } }
+pub fn Queue.new(policy: Policy = Policy {}) -> Queue {
+  claim result.policy == policy and result.owed_to_line == 0
+  claim result.drivers.is_empty() and result.rides.is_empty() and result.passes.is_empty()
+
+  Queue { policy }
+}
 
 spec fn keeps_places(before: Queue, after: Queue) -> Bool {
   every id, was in before.drivers {

@@ -40,6 +40,17 @@ test "the oldest request goes to the front of the line" {
   expect queue.line() == [cy]
 }
 
+test "drivers and requests keep the order that they were reported in, whatever their times" {
+  var queue = Queue(no_reserve)
+  for (driver, request, now) in [(ann, r1, start + 1m), (bob, r2, start)] {
+    queue.arrive(driver, :standard, now)
+    queue.request(request, :standard, now)
+  }
+
+  now = start + 1m * each(-60, 0, 5, 60)
+  expect queue.dispatch(now).offers == [offer(r1, ann), offer(r2, bob)]
+}
+
 test "a driver who serves every ride type still gets one offer" {
   var queue = queue_of([:large_accessible])
   queue.request(r1, :standard, start)

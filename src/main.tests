@@ -38,6 +38,41 @@ test "a policy file changes the rules" with scenarios {
   })
 }
 
+test "a policy's fields and defaults are the ones in the README" {
+  expect json.decode_strict<Policy>(`{}`) == json.decode_strict<Policy>(lines([
+    `{"free_refusals": 1, "accessible_reserve": 1, "large_reserve": 1, "max_rider_wait": 300,`,
+    `"max_driver_hold": 5400, "short_trip": 600, "pass_lifetime": 3600,`,
+    `"ordinary_offers_per_pass": 3}`,
+  ]))
+}
+
+// The demo has the other two reasons.
+test "a wrong vehicle and a refusal are each explained in their own words" with scenarios {
+  input = lines([
+    `{"type":"arrive","at":"2027-01-07T08:00:00Z","driver":"ann","vehicle":"standard"}`,
+    `{"type":"arrive","at":"2027-01-07T08:00:00Z","driver":"bob","vehicle":"large"}`,
+    `{"type":"arrive","at":"2027-01-07T08:00:00Z","driver":"cy","vehicle":"large_accessible"}`,
+    `{"type":"request","at":"2027-01-07T08:00:00Z","request":"r1","needs":"large"}`,
+    `{"type":"dispatch","at":"2027-01-07T08:00:00Z"}`,
+    `{"type":"refuse","driver":"bob","request":"r1"}`,
+    `{"type":"leave","driver":"ann"}`,
+    `{"type":"dispatch","at":"2027-01-07T08:00:00Z"}`,
+  ])
+  stdout = lines([
+    `{"type":"offer","request":"r1","driver":"bob"}`,
+    `{"type":"skipped","driver":"ann","request":"r1","went_first":"bob","reason":"wrong_vehicle",`
+      + `"message":"The rider needed a different kind of vehicle."}`,
+    `{"type":"dispatched","unserved":[]}`,
+    `{"type":"offer","request":"r1","driver":"cy"}`,
+    `{"type":"skipped","driver":"bob","request":"r1","went_first":"cy","reason":"refused",`
+      + `"message":"You had already refused this ride."}`,
+    `{"type":"dispatched","unserved":[]}`,
+  ])
+  with_tool(() => {
+    expect run_command("", input: input) == CommandResult { stdout }
+  })
+}
+
 test "a bad event is rejected by its line number, and the rest carry on" with scenarios {
   input = lines([`{"type":"dispatch"}`, "", `{"type":"leave","driver":"ann"}`, `{"type":"line"}`])
   stdout = lines([
