@@ -218,6 +218,17 @@ spec fn Ride.comes_before(self, other: Ride, policy: Policy, now: Moment) -> Boo
   if can_wait == other.can_wait(policy, now) { @is_listed_before(other) } else { not can_wait }
 }
 
+// Whether no driver who's waiting could have taken this ride.
+spec fn Queue.leaves_nobody_for(self, ride: Ride) -> Bool {
+  every id, driver in @drivers {
+    if driver.ride is none {
+      not driver.vehicle.can_serve(ride.needs) or ride.refused_by.has(id)
+    }
+  }
+}
+
+// Whether it was right not to offer this driver the request. If its rider can't wait, nobody who's
+// left could have taken over the driver's own ride to free them.
 spec fn Queue.had_better_use(
   self,
   id: DriverId,
@@ -226,7 +237,9 @@ spec fn Queue.had_better_use(
   now: Moment,
 ) -> Bool {
   @drivers.get(id) is some(driver) and @rides.get(request) is some(ride) and match driver.ride {
-    some(own) => @rides.get(own) is some(served) and served.comes_before(ride, @policy, now)
+    some(own) => @rides.get(own) is some(served)
+      and served.comes_before(ride, @policy, now)
+      and (ride.can_wait(@policy, now) or @leaves_nobody_for(served))
     none => ride.can_wait(@policy, now) and @is_saved(id, none, line, now)
   }
 }

@@ -12,9 +12,24 @@ pub spec fn is_served_in_turn(
   demand = rides.get(ride) else return false
   pairings.any(pairing => pairing.ride == ride) or every driver, candidate in line {
     if candidate.suits(demand) {
-      (any own in pairings { own.driver == driver and outranks(own.ride, ride, rides) })
-        or (demand.priority is :ordinary and is_saved(driver, none, pairings, line, policy))
+      (any own in pairings {
+        own.driver == driver
+          and outranks(own.ride, ride, rides)
+          and (demand.priority is :ordinary or leaves_nobody_for(own.ride, pairings, line, rides))
+      }) or (demand.priority is :ordinary and is_saved(driver, none, pairings, line, policy))
     }
+  }
+}
+
+// Whether every driver who suits the ride gets an offer.
+pub spec fn leaves_nobody_for(
+  ride: Int,
+  pairings: [Pairing],
+  line: [Candidate],
+  rides: [Demand],
+) -> Bool {
+  every driver in 0..line.size {
+    if suits(driver, ride, line, rides) { pairings.any(pairing => pairing.driver == driver) }
   }
 }
 

@@ -136,6 +136,13 @@ proof fn serves_in_turn(view: View) {
   }
 
   relates_drivers(view)
+  prove every id, driver in after.drivers { driver.ride is not none or view.ids.has(id) }
+  prove every at, request in view.requests {
+    if batch.leaves_nobody_for(at, view.plan.pairings, view.line, view.demands) {
+      after.leaves_nobody_for(after.rides[request])
+    }
+  }
+
   prove every i, first in view.requests {
     every j, second in view.requests {
       if batch.outranks(i, j, view.demands) {

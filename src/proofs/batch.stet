@@ -15,6 +15,11 @@ spec fn is_crowded_out(demand: Int, matching: Matching, ending: [Slot]) -> Bool 
       matching.is_tied_down(driver, none, ending)
         and slot.demand() is some(own)
         and outranks(own, demand, matching.demands)
+        and every other, theirs in ending {
+          if matching.suits(other, own) and theirs is :promised(next) {
+            outranks(next, demand, matching.demands)
+          }
+        }
     }
   }
 }
@@ -51,6 +56,9 @@ proof fn settles_next(demand: Size, before: Matching, after: Matching) {
         before.is_tied_down(driver, none, ending)
           and ending[driver].demand() is some(own)
           and before.slots.has(:promised(own))
+          and every other, slot in ending {
+            if before.suits(other, own) and slot is :promised(_) { before.slots.has(slot) }
+          }
       }
     } by {
       stays_needed(before, driver, none, ending)

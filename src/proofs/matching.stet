@@ -9,6 +9,13 @@ pub proof fn stays_needed(matching: Matching, driver: Int, rival: Int?, ending: 
   require if rival is some(other) { matching.is_spare(other) }
   claim matching.is_tied_down(driver, rival, ending)
   claim ending[driver].demand() is some(demand) and matching.slots.has(:promised(demand))
+  claim every other, slot in ending {
+    if ending[driver].demand() is some(demand)
+        and matching.suits(other, demand)
+        and slot is :promised(_) {
+      matching.slots.has(slot)
+    }
+  }
 
   only_trade_promises(matching, ending)
 }
