@@ -79,25 +79,61 @@ test "the only accessible vehicle is saved" {
 ```
 
 ## What's proved, and what's tested
-Proved of the library, for every call that returns:
+These are proved of the library, for any policy and any times, in order or not. The claims are in
+[src/airport.stet](src/airport.stet) and [src/dispatch.stet](src/dispatch.stet). A driver *suits* a
+ride if their vehicle can serve it and they haven't refused it. A rider *can wait* if they could take
+any car and haven't yet waited `max_rider_wait`.
+
+**Places**
 - A driver holds one place and at most one offer. No two drivers share a place or a ride.
 - A cancellation puts the driver back in their original place, and leaves their pass alone. Anyone
   who took a place in the meantime is behind them.
-- Only a short trip earns a pass. It's gone for good once its holder finishes a trip, refuses an
-  offer or walks away from one.
+- A refusal costs a place just when the free ones are used up.
+- A request stays until it's canceled or finished. A rejected call changes nothing.
+
+**Who is served**
+- A ride is only offered to a waiting driver who suits it.
+- A request is only left open if each waiting driver who suits it went to a rider who comes first,
+  or is needed for the reserve while this rider can wait. If the rider can't wait, nobody who's left
+  could have taken over from one of those drivers either.
+- A rider who needs a large or accessible vehicle is never left without one because it went to a
+  rider in the same batch who could take any car, or stayed in the reserve.
+- A rider who can wait only gets a vehicle that could be reserved if at least the policy's number of
+  each of its sorts is left.
+
+**Who drives**
+- An offer with no pass only goes past a driver who suits the ride if they got an earlier ride of the
+  batch, or were needed for a ride or a place in the reserve that the chosen driver couldn't take.
 - An offer on a pass goes to that pass's holder, before it expires, and no more often than the
-  policy allows, even across batches.
-- A ride is only offered to a waiting driver whose vehicle can serve it, and who hasn't refused it.
-- A driver who is left waiting while someone behind them gets an offer is sent a notice.
-- A rejected call changes nothing.
+  policy allows, even across batches. It only goes past another holder for the reasons above.
+- Whenever the rate allows a pass, the ride goes to a holder, unless each one who suits it is ruled
+  out for those same reasons.
 
-Only tested, by examples and against a brute-force model on random days:
-- That the right riders are served and the right drivers chosen. That includes the order of the
-  line, the saving of scarce vehicles, and that a pass does get its turn.
-- That the reason in a notice is true, and when a refusal costs a place.
+**Passes**
+- Just a short trip earns a pass. It's gone for good once its holder finishes a trip, refuses an
+  offer or walks away from one, or a dispatch finds it expired. Nothing else takes it away.
 
-The command and its JSON are tested by examples. That a ride which was promised a vehicle finds one
-is checked at run time.
+**Notices**
+- A driver gets a notice if, and only if, they're left waiting while someone behind them gets an
+  offer. It names one such offer.
+- Its reason is true: the vehicle can't serve that ride, the driver had refused it, the offer was on
+  a pass, or the reserve needs the vehicle for a place that the other driver couldn't fill.
+
+A dispatch always ends and never panics, given enough memory. The claims on the other calls are about
+the calls that return, and their counters are checked for overflow at run time. The proofs take
+Stet's own library as given.
+
+Only tested, by examples and against a brute-force model on random days, whose times also run
+backward:
+- That a batch serves every rider whom a longer chain of swaps could have served.
+- That a rider who can't wait leaves the reserve alone when another vehicle would do, and that a
+  `large_accessible` vehicle fills only one place in it.
+- That an offer is only marked as on a pass if the pass put its holder ahead of someone.
+- That a driver hears each reason that applies once, about the first ride that it applied to.
+- The order of a batch's offers and notices, and which rejection a call gets.
+
+The command, its JSON, the policy's defaults and the words of each reason are tested by examples.
+Nothing about them is proved.
 
 A batch takes time in proportion to its drivers times its requests: about 15 ms for 2,000 drivers
 and 500 requests, and 2 s for 10,000 of each.
