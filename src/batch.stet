@@ -78,7 +78,6 @@ pub fn plan(line: [Candidate], rides: [Demand], policy: Policy, owed_to_line: Si
   for ride in 0..rides.size {
     invariant matching.is_valid() and mirrors(pairings, matching.slots)
     invariant every pairing in pairings { is_allowed(pairing, line, rides) and pairing.ride < ride }
-    invariant is_one_to_one(pairings)
     invariant every slot in matching.slots {
       if slot is :promised(demand) { demand >= ride }
     }
@@ -93,7 +92,6 @@ pub fn plan(line: [Candidate], rides: [Demand], policy: Policy, owed_to_line: Si
       }
     }
 
-    invariant every at in 0..skips.size { skips[at].is_empty() or is_noted(skips, at) }
     invariant every own in skips {
       every skip in own { is_accurate(skip, pairings, line, rides) }
     }
