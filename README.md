@@ -81,8 +81,8 @@ test "the only accessible vehicle is saved" {
 ## What's proved, and what's tested
 These are proved of the library, for any policy and any times, in order or not. The claims are in
 [src/airport.stet](src/airport.stet) and [src/dispatch.stet](src/dispatch.stet). A driver *suits* a
-ride if their vehicle can serve it and they haven't refused it. A rider *can wait* if they could take
-any car and haven't yet waited `max_rider_wait`.
+ride if their vehicle can serve it and they haven't refused it. A rider *can wait* if they could
+take any car and haven't yet waited `max_rider_wait`.
 
 **Places**
 - A driver holds one place and at most one offer. No two drivers share a place or a ride.
@@ -102,8 +102,9 @@ any car and haven't yet waited `max_rider_wait`.
   each of its sorts is left.
 
 **Who drives**
-- An offer with no pass only goes past a driver who suits the ride if they got an earlier ride of the
-  batch, or were needed for a ride or a place in the reserve that the chosen driver couldn't take.
+- An offer with no pass only goes past a driver who suits the ride if they got an earlier ride of
+  the batch, or were needed for a ride or a place in the reserve that the chosen driver couldn't
+  take.
 - An offer on a pass goes to that pass's holder, before it expires, and no more often than the
   policy allows, even across batches. It only goes past another holder for the reasons above.
 - Whenever the rate allows a pass, the ride goes to a holder, unless each one who suits it is ruled
@@ -119,9 +120,9 @@ any car and haven't yet waited `max_rider_wait`.
 - Its reason is true: the vehicle can't serve that ride, the driver had refused it, the offer was on
   a pass, or the reserve needs the vehicle for a place that the other driver couldn't fill.
 
-A dispatch always ends and never panics, given enough memory. The claims on the other calls are about
-the calls that return, and their counters are checked for overflow at run time. The proofs take
-Stet's own library as given.
+A dispatch always ends and never panics, given enough memory. The claims on the other calls are
+about the calls that return, and their counters are checked for overflow at run time. The proofs
+take Stet's own library as given.
 
 Only tested, by examples and against a brute-force model on random days, whose times also run
 backward:
