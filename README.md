@@ -57,11 +57,11 @@ An event that's malformed or doesn't fit changes nothing, and gets a `rejected` 
 carries on, and exits with 1 at the end. It exits with 2 if it can't use its options or files.
 
 ## The library
-Start at [src/airport.stet](src/airport.stet). A `Queue` has a method for each event above. It's
+Start at [src/queue.stet](src/queue.stet). A `Queue` has a method for each event above. It's
 kept in memory and reads no clock, so replaying the same events rebuilds it.
 
 ```stet
-import ./airport { Queue }
+import ./queue { Queue }
 import ./ids { DriverId, RequestId }
 import ./policy { Policy }
 
@@ -80,7 +80,7 @@ test "the only accessible vehicle is saved" {
 
 ## What's proved, and what's tested
 These are proved of the library, for any policy and any times, in order or not. The claims are in
-[src/airport.stet](src/airport.stet) and [src/dispatch.stet](src/dispatch.stet). A driver *suits* a
+[src/queue.stet](src/queue.stet) and [src/dispatch.stet](src/dispatch.stet). A driver *suits* a
 ride if their vehicle can serve it and they haven't refused it. A rider *can wait* if they could
 take any car and haven't yet waited `max_rider_wait`.
 

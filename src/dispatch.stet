@@ -1,5 +1,5 @@
 // Runs one batch on the queue. Its claims are the rules that riders and drivers rely on.
-part of airport
+part of queue
 
 // Matches the open requests with the waiting drivers.
 pub fn Queue.dispatch(edit self, now: Moment) -> Dispatch {

@@ -4,7 +4,7 @@
 import cli
 import io
 import json
-import ./airport { Queue }
+import ./queue { Queue }
 import ./policy { Policy }
 import ./protocol
 

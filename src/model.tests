@@ -1,6 +1,6 @@
 // A slow, plain queue to compare the real one with. It keeps the line as a list, and looks ahead by
 // trying every assignment. It shares the library's types, and none of its functions.
-import ./airport { Dispatch, Notice, Offer, Pass, Penalty, Rejection }
+import ./queue { Dispatch, Notice, Offer, Pass, Penalty, Rejection }
 import ./batch { Reason }
 import ./ids { DriverId, RequestId }
 import ./policy { Policy }

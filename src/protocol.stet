@@ -1,7 +1,7 @@
 // The command's JSON: the events that a ride service reports, and the replies to them.
 import json { Json }
 import time { Timestamp }
-import ./airport { Dispatch, Offer, Queue, Rejection }
+import ./queue { Dispatch, Offer, Queue, Rejection }
 import ./batch { Reason }
 import ./ids { DriverId, RequestId }
 import ./policy { Span }

@@ -1,6 +1,6 @@
 // Plays long runs of random events on the queue and on the model, and compares every answer.
 import random
-import ./airport { Dispatch, Pass, Queue, Rejection }
+import ./queue { Dispatch, Pass, Queue, Rejection }
 import ./batch { Reason }
 import ./ids { DriverId, RequestId }
 import ./model { Model, fits }

@@ -1,5 +1,5 @@
 // The example in README.md, which uses the library from outside.
-import ./airport { Queue }
+import ./queue { Queue }
 import ./ids { DriverId, RequestId }
 import ./policy { Policy }
 

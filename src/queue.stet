@@ -1,6 +1,6 @@
 // The queue of one airport, which is the library's way in. It reads no clock and does no input or
 // output, so the same calls always give the same answers. A call that fails changes nothing.
-part dispatch, proofs/airport
+part dispatch, proofs/queue
 
 import ./batch { Plan, Reason }
 import ./ids { DriverId, RequestId }

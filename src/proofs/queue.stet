@@ -1,5 +1,5 @@
 // A plan names drivers and rides by position. These lemmas restate its claims by id and place.
-part of airport
+part of queue
 
 // One dispatch, with the lists that it gave the plan, and what it made of the answer.
 spec data View {
