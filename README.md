@@ -61,9 +61,7 @@ Start at [src/queue.stet](src/queue.stet). A `Queue` has a method for each event
 kept in memory and reads no clock, so replaying the same events rebuilds it.
 
 ```stet
-import ./queue { Queue }
-import ./ids { DriverId, RequestId }
-import ./policy { Policy }
+import local/airport { DriverId, Policy, Queue, RequestId }
 
 test "the only accessible vehicle is saved" {
   now = Clock.now()

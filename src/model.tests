@@ -1,10 +1,8 @@
 // A slow, plain queue to compare the real one with. It keeps the line as a list, and looks ahead by
 // trying every assignment. It shares the library's types, and none of its functions.
-import ./queue { Dispatch, Notice, Offer, Pass, Penalty, Rejection }
-import ./batch { Reason }
-import ./ids { DriverId, RequestId }
-import ./policy { Policy }
-import ./vehicles { Kind }
+import airport {
+  Dispatch, DriverId, Kind, Notice, Offer, Pass, Penalty, Policy, Reason, Rejection, RequestId,
+}
 
 data Car { id: DriverId, kind: Kind, arrived: Moment, refusals: Int = 0 }
 

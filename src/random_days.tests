@@ -1,11 +1,7 @@
 // Plays long runs of random events on the queue and on the model, and compares every answer.
 import random
-import ./queue { Dispatch, Pass, Queue, Rejection }
-import ./batch { Reason }
-import ./ids { DriverId, RequestId }
+import airport { Dispatch, DriverId, Kind, Pass, Policy, Queue, Reason, Rejection, RequestId }
 import ./model { Model, fits }
-import ./policy { Policy }
-import ./vehicles { Kind }
 
 type Answer<T> = returned(T) | rejected(Rejection)
 
