@@ -29,11 +29,11 @@ any vehicle that has at least that much can serve it.
 | `ordinary_offers_per_pass` | 3 | The fewest ordinary offers between two offers on a pass. |
 
 ## The command
-    stet build
-    tmp/main demo/morning.jsonl
+    stet build src/airport_queue/main.stet -o tmp/airport-queue
+    tmp/airport-queue demo/morning.jsonl
 
     echo '{"short_trip": 420, "pass_lifetime": 300}' > tmp/policy.json
-    tmp/main --policy tmp/policy.json < demo/morning.jsonl
+    tmp/airport-queue --policy tmp/policy.json < demo/morning.jsonl
 
 It reads one JSON event a line, and answers each as it comes. The [demo](demo/morning.jsonl)'s
 [replies](demo/morning.replies.jsonl) include:
@@ -57,8 +57,9 @@ An event that's malformed or doesn't fit changes nothing, and gets a `rejected` 
 carries on, and exits with 1 at the end. It exits with 2 if it can't use its options or files.
 
 ## The library
-Start at [src/queue.stet](src/queue.stet). A `Queue` has a method for each event above. It's
-kept in memory and reads no clock, so replaying the same events rebuilds it.
+To use it in your own Stet project, run `stet add DIR local/airport` there, where DIR is this folder.
+[airport.stet](airport.stet) lists what you can import. A `Queue` has a method for each event above.
+It's kept in memory and reads no clock, so replaying the same events rebuilds it.
 
 ```stet
 import local/airport { DriverId, Policy, Queue, RequestId }

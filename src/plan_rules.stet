@@ -142,7 +142,7 @@ pub spec fn is_accurate(
     and skip.reason.fits(candidate, ride, skip.went_first.by_pass)
 }
 
-pub spec fn Reason.fits(self, skipped: Candidate, ride: Demand, by_pass: Bool) -> Bool {
+spec fn Reason.fits(self, skipped: Candidate, ride: Demand, by_pass: Bool) -> Bool {
   match self {
     :wrong_vehicle => not skipped.vehicle.can_serve(ride.needs)
     :refused => ride.refused_by.has(skipped.id)

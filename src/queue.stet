@@ -211,7 +211,7 @@ spec fn Ride.is_listed_before(self, other: Ride) -> Bool {
 }
 
 // Puts a driver at the back of the line.
-pub fn Queue.arrive(edit self, driver: DriverId, vehicle: Kind, now: Moment) {
+pub fn Queue.arrive(edit self, driver: DriverId, vehicle: Kind, now: Moment) fails Rejection {
   claim fails == (old @drivers).has(driver)
   claim if fails { identical(self, old self) }
   claim only_changes(old self, self, driver) and identical(@rides, old @rides)
@@ -227,7 +227,7 @@ pub fn Queue.arrive(edit self, driver: DriverId, vehicle: Kind, now: Moment) {
 }
 
 // Gives up a driver's place. A ride that they held is open again, and counts as refused.
-pub fn Queue.leave(edit self, driver: DriverId) {
+pub fn Queue.leave(edit self, driver: DriverId) fails Rejection {
   claim succeeds == (old @drivers).has(driver)
   claim if fails { identical(self, old self) }
   claim only_changes(old self, self, driver) and not @drivers.has(driver)
@@ -256,7 +256,7 @@ fn Ride.reopen(edit self, refuser: DriverId) {
 }
 
 // Adds a request to the next batch.
-pub fn Queue.request(edit self, request: RequestId, needs: Kind, now: Moment) {
+pub fn Queue.request(edit self, request: RequestId, needs: Kind, now: Moment) fails Rejection {
   claim fails == (old @rides).has(request)
   claim if fails { identical(self, old self) }
   claim keeps_other_rides(old self, self, request) and identical(@drivers, old @drivers)
@@ -286,7 +286,7 @@ spec fn Queue.is_held(self, driver: DriverId, request: RequestId, is_accepted: B
 }
 
 // Takes an offer. The driver keeps their place until the trip ends, in case the rider cancels.
-pub fn Queue.accept(edit self, driver: DriverId, request: RequestId) {
+pub fn Queue.accept(edit self, driver: DriverId, request: RequestId) fails Rejection {
   claim succeeds == (old self).is_held(driver, request, is_accepted: false)
   claim if succeeds { @is_held(driver, request, is_accepted: true) }
   claim if succeeds {
@@ -303,7 +303,7 @@ pub fn Queue.accept(edit self, driver: DriverId, request: RequestId) {
 pub type Penalty = keeps_place | sent_to_back
 
 // Turns an offer down. The request joins the next batch, and isn't offered to this driver again.
-pub fn Queue.refuse(edit self, driver: DriverId, request: RequestId) -> Penalty {
+pub fn Queue.refuse(edit self, driver: DriverId, request: RequestId) -> Penalty fails Rejection {
   claim succeeds == (old self).is_held(driver, request, is_accepted: false)
   claim if succeeds { @drivers[driver].ride is none and not @passes.has(driver) }
   claim if fails { identical(self, old self) }
@@ -339,7 +339,7 @@ pub fn Queue.refuse(edit self, driver: DriverId, request: RequestId) -> Penalty 
 
 // Withdraws a request for its rider. Returns the driver who held it, who is back in their old
 // place.
-pub fn Queue.cancel(edit self, request: RequestId) -> DriverId? {
+pub fn Queue.cancel(edit self, request: RequestId) -> DriverId? fails Rejection {
   claim succeeds == (old @rides).has(request) and not @rides.has(request)
   claim if fails { identical(self, old self) }
   claim if succeeds { result == (old @rides)[request].driver }
@@ -361,7 +361,7 @@ pub fn Queue.finish(
   request: RequestId,
   trip: Span,
   now: Moment,
-) -> Pass? {
+) -> Pass? fails Rejection {
   claim succeeds == (old self).is_held(driver, request, is_accepted: true)
   claim if succeeds { not @drivers.has(driver) and not @rides.has(request) }
   claim if fails { identical(self, old self) }

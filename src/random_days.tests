@@ -1,6 +1,6 @@
 // Plays long runs of random events on the queue and on the model, and compares every answer.
-import random
 import airport { Dispatch, DriverId, Kind, Pass, Policy, Queue, Reason, Rejection, RequestId }
+import random
 import ./model { Model, fits }
 
 type Answer<T> = returned(T) | rejected(Rejection)

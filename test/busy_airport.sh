@@ -3,6 +3,10 @@
 # Every rider then cancels, which has to restore the whole line.
 set -eu
 
+scratch=$(mktemp -d)
+trap 'rm -rf "$scratch"' EXIT
+cd "$scratch"
+
 awk 'function kind(n) {
   if (n % 50 == 0) return "large_accessible"
   if (n % 20 == 1) return "accessible"

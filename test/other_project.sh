@@ -2,7 +2,7 @@
 # Adds the library to a new project, as a ride service would, and runs the README's example there.
 set -eu
 
-library=$(cd "$(dirname "$0")/.." && pwd)
+library=$PWD
 scratch=$(mktemp -d)
 trap 'rm -rf "$scratch"' EXIT
 cd "$scratch"

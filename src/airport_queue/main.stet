@@ -1,11 +1,10 @@
 // airport-queue [--policy FILE] [EVENTS]
 //
 // Exits with 1 if any event was rejected, and with 2 if the options or a file can't be used.
+import airport { Policy, Queue }
 import cli
 import io
 import json
-import ./queue { Queue }
-import ./policy { Policy }
 import ./protocol
 
 // Runs an airport's driver queue. Reads one JSON event a line, and prints offers and notices.

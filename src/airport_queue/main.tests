@@ -1,8 +1,8 @@
 // These tests run the real main on a simulated machine.
 import server/scenarios { CommandResult, becomes_true, run_command, start_command, write_file }
 
-const morning: [u8] = embed "../demo/morning.jsonl"
-const morning_replies: [u8] = embed "../demo/morning.replies.jsonl"
+const morning: [u8] = embed "../../demo/morning.jsonl"
+const morning_replies: [u8] = embed "../../demo/morning.replies.jsonl"
 
 fn with_tool(scene: fn()) { scenarios.run(main, autostart: false, scene) }
 

@@ -1,11 +1,7 @@
 // The command's JSON: the events that a ride service reports, and the replies to them.
+import airport { Dispatch, DriverId, Kind, Offer, Queue, Reason, Rejection, RequestId, Span }
 import json { Json }
 import time { Timestamp }
-import ./queue { Dispatch, Offer, Queue, Rejection }
-import ./batch { Reason }
-import ./ids { DriverId, RequestId }
-import ./policy { Span }
-import ./vehicles { Kind }
 
 type Event =
   | arrive(Arrival)
