@@ -140,6 +140,18 @@ test "the reserve doesn't strand a driver" {
   expect queue.dispatch(start + waited).offers == [offer(r1, chosen)]
 }
 
+test "a rider isn't kept waiting when the limit is 0, even if the dispatch's clock is behind" {
+  var queue = queue_of([:accessible], Policy { max_rider_wait: 0s })
+  queue.request(r1, :standard, start + 1ms)
+  expect queue.dispatch(start).offers == [offer(r1, ann)]
+}
+
+test "a driver isn't reserved when the limit is 0, even if the dispatch's clock is behind" {
+  var queue = queue_of([:accessible, :standard], Policy { max_driver_hold: 0s })
+  queue.request(r1, :standard, start)
+  expect queue.dispatch(start - 1ms).offers == [offer(r1, ann)]
+}
+
 const pat = DriverId("pat")
 const quin = DriverId("quin")
 
