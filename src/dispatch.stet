@@ -38,6 +38,15 @@ pub fn Queue.dispatch(edit self, now: Moment) -> Dispatch {
     }
   }
 
+  // If the policy lets nobody wait for the reserve, nobody does, whatever the clocks say.
+  claim if @policy.max_rider_wait == 0s or @policy.max_driver_hold == 0s {
+    every request in result.unserved { @leaves_nobody_for(@rides[request]) }
+  }
+
+  claim if @policy.max_driver_hold == 0s {
+    every notice in result.notices { notice.reason is not :reserved }
+  }
+
   // Nobody goes ahead of a driver who could have had the ride, except on a pass, and then not ahead
   // of another holder.
   claim every offer in result.offers {
