@@ -99,6 +99,8 @@ take any car and haven't yet waited `max_rider_wait`.
   rider in the same batch who could take any car, or stayed in the reserve.
 - A rider who can wait only gets a vehicle that could be reserved if at least the policy's number of
   each of its sorts is left.
+- If `max_rider_wait` or `max_driver_hold` is 0, no request is left open while a driver who suits it
+  is left waiting. If `max_driver_hold` is 0, nobody is told `reserved`.
 
 **Who drives**
 - An offer with no pass only goes past a driver who suits the ride if they got an earlier ride of

@@ -167,19 +167,22 @@ pub fn Queue.dispatch(edit self, now: Moment) -> Dispatch {
   Dispatch { offers, notices, unserved: @open_requests() }
 }
 
+// A wait that has begun is never negative, even if the dispatch's clock is behind.
+fn waited(since: Moment, now: Moment) -> Duration { max(now - since, 0s) }
+
 fn Queue.candidate(self, id: DriverId, now: Moment) -> Candidate {
   driver = @drivers[id]
   Candidate {
     id,
     vehicle: driver.vehicle,
-    may_be_held: now - driver.arrived < @policy.max_driver_hold,
+    may_be_held: waited(driver.arrived, now) < @policy.max_driver_hold,
     has_pass: @passes.has(id),
   }
 }
 
 // A ride comes before the reserve if it needs a scarce vehicle, or its rider has waited too long.
 fn Ride.demand(self, policy: Policy, now: Moment) -> Demand {
-  is_urgent = @needs is not :standard or now - @requested >= policy.max_rider_wait
+  is_urgent = @needs is not :standard or waited(@requested, now) >= policy.max_rider_wait
   Demand {
     needs: @needs,
     priority: if is_urgent { :urgent } else { :ordinary },
@@ -218,7 +221,7 @@ spec fn Queue.can_pair(self, id: DriverId, request: RequestId) -> Bool {
 spec fn Queue.can_offer(self, offer: Offer) -> Bool { @can_pair(offer.driver, offer.request) }
 
 spec fn Ride.can_wait(self, policy: Policy, now: Moment) -> Bool {
-  @needs is :standard and now - @requested < policy.max_rider_wait
+  @needs is :standard and max(now - @requested, 0s) < policy.max_rider_wait
 }
 
 // Whether this rider is served first, when there aren't enough vehicles for both.
@@ -272,7 +275,7 @@ spec fn was_spoken_for(
 // The vehicle that this driver could put in the reserve. A standard one is no use to it.
 spec fn Queue.reservable(self, id: DriverId, now: Moment) -> Kind {
   driver = @drivers.get(id) else return :standard
-  if now - driver.arrived < @policy.max_driver_hold { driver.vehicle } else { :standard }
+  if max(now - driver.arrived, 0s) < @policy.max_driver_hold { driver.vehicle } else { :standard }
 }
 
 // Whether the reserve, among those of this line who still wait, needs the driver for a place that

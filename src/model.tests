@@ -127,7 +127,7 @@ fn Model.wants_to_meet(self, open: [Job], now: Moment) -> List<Want> {
     able = cars.filter(car => fits(car.kind, job.needs) and not job.refusers.has(car.id))
     rank = if job.needs != :standard {
       0
-    } else if now >= job.asked + @policy.max_rider_wait {
+    } else if max(now, job.asked) >= job.asked + @policy.max_rider_wait {
       1
     } else {
       3
@@ -140,7 +140,9 @@ fn Model.wants_to_meet(self, open: [Job], now: Moment) -> List<Want> {
     (Kind.accessible, @policy.accessible_reserve),
     (Kind.large, @policy.large_reserve),
   ] {
-    able = cars.filter(car => fits(car.kind, kind) and now < car.arrived + @policy.max_driver_hold)
+    able = cars.filter(
+      car => fits(car.kind, kind) and max(now, car.arrived) < car.arrived + @policy.max_driver_hold
+    )
     for _ in 0..count {
       ranked.push((2, Want { job: none, drivers: able.map(car => car.id) }))
     }

@@ -23,7 +23,8 @@ spec fn View.shows_line(self) -> Bool {
         and @line[at].id == id
         and @line[at].has_pass == @after.passes.has(id)
         and @line[at].vehicle == driver.vehicle
-        and @line[at].may_be_held == (@now - driver.arrived < @before.policy.max_driver_hold)
+        and @line[at].may_be_held
+          == (max(@now - driver.arrived, 0s) < @before.policy.max_driver_hold)
     })
     and (every id, driver in @before.drivers { driver.ride is not none or @ids.has(id) })
     and every i in 0..@ids.size {
