@@ -195,6 +195,22 @@ test "a clock that jumps back doesn't revive a pass" {
   expect queue.next_offer(r1, start) == offer(r1, ann)
 }
 
+test "a pass doesn't count if it expired before its holder was back, whatever the dispatch's time" {
+  (elapsed, chosen) = each((1h - 1us, pat), (1h, ann))
+  var queue = queue_with_passes(0)
+  for driver in [pat, quin] { queue.leave(driver) }
+  queue.arrive(pat, :standard, start + elapsed)
+  expect queue.next_offer(r1, start + 1h - 1s).driver == chosen
+}
+
+test "a pass doesn't count for a ride that was requested after it expired, but does for others" {
+  var queue = queue_with_passes(0)
+  queue.request(r1, :standard, start + 1h)
+  queue.request(r2, :standard, start + 1h - 1us)
+  expect queue.dispatch(start + 1h - 1s).offers
+    == [offer(r1, ann), Offer { request: r2, driver: pat, pass: 1 }]
+}
+
 test "a trip, a refusal or walking away from an offer spends the pass" {
   var queue = queue_with_passes(0)
   expect queue.next_offer(r1).driver == pat
