@@ -102,6 +102,16 @@ pub fn Queue.dispatch(edit self, now: Moment) -> Dispatch {
 
   claim batch.keeps_pass_rate(marks(result.offers), @policy, old @owed_to_line, @owed_to_line)
 
+  // An offer is never earlier than its driver's arrival or its request, whatever the dispatch's
+  // clock says. So a pass that had expired by either of those isn't used.
+  claim every offer in result.offers {
+    if offer.pass is not none {
+      @passes.get(offer.driver) is some(pass)
+        and @drivers[offer.driver].arrived < pass.expires
+        and @rides[offer.request].requested < pass.expires
+    }
+  }
+
   // A batch takes away the passes that have expired, and no others.
   claim every id, pass in old @passes {
     @passes.get(id) == if now < pass.expires { pass } else { none }
