@@ -20,10 +20,9 @@
 
 ## Other rules
 - Places and requests are ordered by when they're reported, and not by their times.
-- Each call's time is taken as given. A pass is judged by the time of the dispatch, and no longer
-  counts at the very moment that it expires. Once a dispatch has found it expired, an earlier time
-  doesn't bring it back. A dispatch that's dated before an arrival or a request counts that wait
-  as 0.
+- Each call's time is taken as given. A pass no longer counts at the very moment that it expires.
+  Once a dispatch has been dated that late, an earlier time doesn't bring it back. A dispatch that's
+  dated before an arrival or a request counts that wait as 0.
 - A pass is for its holder's next offer. It's spent even if they reached the front without it, though
   that counts as an ordinary offer. A driver who leaves while holding no offer keeps their pass.
 - A trip that was won by a pass earns a new one if it's short too.

@@ -81,7 +81,8 @@ test "the only accessible vehicle is saved" {
 These are proved of the library, for any policy and any times, in order or not. The claims are in
 [src/queue.stet](src/queue.stet) and [src/dispatch.stet](src/dispatch.stet). A driver *suits* a
 ride if their vehicle can serve it and they haven't refused it. A rider *can wait* if they could
-take any car and haven't yet waited `max_rider_wait`.
+take any car and haven't yet waited `max_rider_wait`. A pass is *good* for a ride if it expires
+after the dispatch, its holder's arrival and the ride's request.
 
 **Places**
 - A driver holds one place and at most one offer. No two drivers share a place or a ride.
@@ -106,14 +107,15 @@ take any car and haven't yet waited `max_rider_wait`.
 - An offer with no pass only goes past a driver who suits the ride if they got an earlier ride of
   the batch, or were needed for a ride or a place in the reserve that the chosen driver couldn't
   take.
-- An offer on a pass goes to that pass's holder, before it expires, and no more often than the
-  policy allows, even across batches. It only goes past another holder for the reasons above.
-- Whenever the rate allows a pass, the ride goes to a holder, unless each one who suits it is ruled
-  out for those same reasons.
+- An offer on a pass goes to that pass's holder, while it's good, and no more often than the policy
+  allows, even across batches. It only goes past another driver with a good pass for the reasons
+  above.
+- Whenever the rate allows a pass, the ride goes to a driver with a good one, unless each of those
+  who suits it is ruled out for those same reasons.
 
 **Passes**
 - Just a short trip earns a pass. It's gone for good once its holder finishes a trip, refuses an
-  offer or walks away from one, or a dispatch finds it expired. Nothing else takes it away.
+  offer or walks away from one, or it has expired by a dispatch's time. Nothing else takes it away.
 
 **Notices**
 - A driver gets a notice if, and only if, they're left waiting while someone behind them gets an

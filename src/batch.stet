@@ -30,7 +30,7 @@ pub fn plan(line: [Candidate], rides: [Demand], policy: Policy, owed_to_line: Si
   // Who drives.
   claim every pairing in result.pairings {
     every other in 0..line.size {
-      if has_precedence(other, pairing, line) {
+      if has_precedence(other, pairing, line, rides) {
         is_excused(other, pairing, result.pairings, line, rides, policy)
       }
     }
@@ -104,7 +104,7 @@ pub fn plan(line: [Candidate], rides: [Demand], policy: Policy, owed_to_line: Si
 
     invariant every pairing in pairings {
       every other in 0..line.size {
-        if has_precedence(other, pairing, line) { is_out_of_reach(other, pairing, matching) }
+        if has_precedence(other, pairing, line, rides) { is_out_of_reach(other, pairing, matching) }
       }
     }
 
@@ -121,6 +121,13 @@ pub fn plan(line: [Candidate], rides: [Demand], policy: Policy, owed_to_line: Si
     spec marks = pairings.map(each => each.by_pass)
     prove owed == 0 or not allows_pass(marks.size, marks, policy, owed_to_line)
     (pairing, standings) = fill(edit matching, ride, is_pass_turn: owed == 0) else continue
+
+    // No holder is missed on a pass's turn, by this offer or an earlier one.
+    prove owed > 0 or misses_no_holder(pairing, matching)
+    prove every at, earlier in pairings {
+      if allows_pass(at, marks, policy, owed_to_line) { misses_no_holder(earlier, matching) }
+    }
+
     owed = if pairing.by_pass { policy.ordinary_offers_per_pass } else { max(owed - 1, 0) }
 
     // Each earlier offer's turn is unchanged by this one.
@@ -203,10 +210,10 @@ fn fill(edit matching: Matching, ride: Size, is_pass_turn: Bool) -> (Pairing, Li
   claim if result is some((pairing, _)) {
     every other in 0..before.size {
       if matching.suits(other, ride)
-          and (has_precedence(other, pairing, matching.line)
+          and (has_precedence(other, pairing, matching.line, matching.demands)
             or (is_pass_turn
-              and matching.line[other].has_pass
-              and not matching.line[pairing.driver].has_pass)) {
+              and matching.line[other].has_pass_for(matching.demands[ride])
+              and not matching.line[pairing.driver].has_pass_for(matching.demands[ride]))) {
         before[other] is :taken(_) or must_tie_down(other, pairing.driver, matching)
       }
     }
@@ -222,7 +229,7 @@ fn fill(edit matching: Matching, ride: Size, is_pass_turn: Bool) -> (Pairing, Li
     if slot == :promised(ride) { standings[at] is :eligible }
   }
 
-  (driver, by_pass) = choose(matching.line, standings, is_pass_turn)
+  (driver, by_pass) = choose(matching.line, matching.demands[ride], standings, is_pass_turn)
   proof ties_down_the_rest(driver, matching)
   matching.assign(driver, ride)
   (Pairing { ride, driver, by_pass }, standings)
@@ -278,23 +285,30 @@ fn standing(candidate: Candidate, ride: Demand, has_offer: Bool, is_spare: Bool)
 
 // Returns the first eligible driver, or on a pass's turn the first who holds one, and whether that
 // put them ahead of anyone.
-fn choose(line: [Candidate], standings: [Standing], is_pass_turn: Bool) -> (Size, Bool) {
+fn choose(
+  line: [Candidate],
+  ride: Demand,
+  standings: [Standing],
+  is_pass_turn: Bool,
+) -> (Size, Bool) {
   proved require standings.has(:eligible) and standings.size == line.size
-  claim standings[result.0] is :eligible and (not result.1 or line[result.0].has_pass)
+  claim standings[result.0] is :eligible and (not result.1 or line[result.0].has_pass_for(ride))
   claim result.1 == standings[..result.0].has(:eligible)
   claim is_pass_turn or not result.1
-  claim if is_pass_turn and not line[result.0].has_pass {
-    every at, candidate in line { standings[at] is not :eligible or not candidate.has_pass }
+  claim if is_pass_turn and not line[result.0].has_pass_for(ride) {
+    every at, candidate in line {
+      standings[at] is not :eligible or not candidate.has_pass_for(ride)
+    }
   }
 
   claim every ahead in 0..result.0 {
-    if standings[ahead] is :eligible { not line[ahead].has_pass }
+    if standings[ahead] is :eligible { not line[ahead].has_pass_for(ride) }
   }
 
   first = standings.find(:eligible) else panic("a promised ride has a driver")
   if is_pass_turn {
     for driver in first..line.size {
-      if standings[driver] is :eligible and line[driver].has_pass {
+      if standings[driver] is :eligible and line[driver].has_pass_for(ride) {
         return (driver, driver != first)
       }
     }

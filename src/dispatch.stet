@@ -52,7 +52,7 @@ pub fn Queue.dispatch(edit self, now: Moment) -> Dispatch {
   claim every offer in result.offers {
     every id, driver in @drivers {
       if (old self).can_pair(id, offer.request) and driver.place < @drivers[offer.driver].place {
-        (offer.pass is not none and not @passes.has(id))
+        (offer.pass is not none and not @has_pass_for(id, offer.request))
           or was_spoken_for(id, offer, old self, self, (old self).line(), now)
       }
     }
@@ -121,9 +121,9 @@ pub fn Queue.dispatch(edit self, now: Moment) -> Dispatch {
   claim batch.owes_no_more(marks(result.offers), @policy, old @owed_to_line, @owed_to_line)
   claim every at, offer in result.offers {
     if batch.allows_pass(at, marks(result.offers), @policy, old @owed_to_line)
-        and not @passes.has(offer.driver) {
+        and not @has_pass_for(offer.driver, offer.request) {
       every id, _ in @passes {
-        if (old self).can_pair(id, offer.request) {
+        if (old self).can_pair(id, offer.request) and @has_pass_for(id, offer.request) {
           was_spoken_for(id, offer, old self, self, (old self).line(), now)
         }
       }
@@ -180,13 +180,17 @@ pub fn Queue.dispatch(edit self, now: Moment) -> Dispatch {
 // A wait that has begun is never negative, even if the dispatch's clock is behind.
 fn waited(since: Moment, now: Moment) -> Duration { max(now - since, 0s) }
 
+// A pass doesn't count if it expired before its holder arrived.
 fn Queue.candidate(self, id: DriverId, now: Moment) -> Candidate {
   driver = @drivers[id]
   Candidate {
     id,
     vehicle: driver.vehicle,
     may_be_held: waited(driver.arrived, now) < @policy.max_driver_hold,
-    has_pass: @passes.has(id),
+    pass_expires: match @passes.get(id) {
+      some(pass) if driver.arrived < pass.expires => pass.expires
+      else => none
+    },
   }
 }
 
@@ -197,6 +201,7 @@ fn Ride.demand(self, policy: Policy, now: Moment) -> Demand {
     needs: @needs,
     priority: if is_urgent { :urgent } else { :ordinary },
     refused_by: @refused_by,
+    requested: @requested,
   }
 }
 
@@ -229,6 +234,14 @@ spec fn Queue.can_pair(self, id: DriverId, request: RequestId) -> Bool {
 }
 
 spec fn Queue.can_offer(self, offer: Offer) -> Bool { @can_pair(offer.driver, offer.request) }
+
+// Whether the driver holds a pass that was still good when they arrived and the ride was requested.
+spec fn Queue.has_pass_for(self, id: DriverId, request: RequestId) -> Bool {
+  @passes.get(id) is some(pass)
+    and @drivers.get(id) is some(driver)
+    and @rides.get(request) is some(ride)
+    and max(driver.arrived, ride.requested) < pass.expires
+}
 
 spec fn Ride.can_wait(self, policy: Policy, now: Moment) -> Bool {
   @needs is :standard and max(now - @requested, 0s) < policy.max_rider_wait

@@ -10,11 +10,27 @@ import ./ids { DriverId }
 import ./vehicles { Kind }
 
 // A waiting driver, as one batch sees them.
-pub data Candidate { id: DriverId, vehicle: Kind, may_be_held: Bool = true, has_pass: Bool = false }
+pub data Candidate {
+  id: DriverId,
+  vehicle: Kind,
+  may_be_held: Bool = true,
+  pass_expires: Moment? = none,
+}
 
 // A demand is a ride, or a place in the reserve for a rider who hasn't asked yet.
 pub type Priority = urgent | reserve | ordinary
-pub data Demand { needs: Kind, priority: Priority, refused_by: Set<DriverId> = Set() }
+
+pub data Demand {
+  needs: Kind,
+  priority: Priority,
+  refused_by: Set<DriverId> = Set(),
+  requested: Moment? = none,
+}
+
+// A pass doesn't count for a ride that was requested after it expired.
+pub fn Candidate.has_pass_for(self, ride: Demand) -> Bool {
+  @pass_expires is some(expires) and ride.requested is some(requested) and requested < expires
+}
 
 fn Candidate.can_meet(self, needs: Kind, priority: Priority) -> Bool {
   @vehicle.can_serve(needs) and (@may_be_held or priority is not :reserve)

@@ -185,7 +185,12 @@ pub fn Model.dispatch(edit self, now: Moment) -> Dispatch {
     free = able.filter(driver => can_staff(wants.map(want => want.drivers), [driver]))
     is_pass_turn =
       @offers.last_items(@policy.ordinary_offers_per_pass).all(offer => offer.pass is none)
-    chosen = free.first_where(driver => is_pass_turn and passes.has(driver)) else free[0]
+    holders = @cars
+      .filter(
+        car => passes.get(car.id) is some(pass) and max(car.arrived, job.asked) < pass.expires
+      )
+      .map(car => car.id)
+    chosen = free.first_where(driver => is_pass_turn and holders.has(driver)) else free[0]
     for car in @waiting() {
       if car.id == chosen { break }
       reason = why_skipped(fits(car.kind, job.needs), able.has(car.id), free.has(car.id))

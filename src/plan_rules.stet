@@ -35,10 +35,13 @@ pub spec fn leaves_nobody_for(
 
 // Whether this driver has a better right to the ride than the one who got it, other things being
 // equal. A pass only puts its holder ahead of those who have none.
-pub spec fn has_precedence(driver: Int, pairing: Pairing, line: [Candidate]) -> Bool {
-  line.get(driver) is some(candidate)
-    and driver < pairing.driver
-    and (candidate.has_pass or not pairing.by_pass)
+pub spec fn has_precedence(
+  driver: Int,
+  pairing: Pairing,
+  line: [Candidate],
+  rides: [Demand],
+) -> Bool {
+  driver < pairing.driver and (has_pass(driver, pairing.ride, line, rides) or not pairing.by_pass)
 }
 
 // Whether this driver couldn't have had the ride: it doesn't suit them, they got an earlier one, or
@@ -63,6 +66,12 @@ spec fn suits(driver: Int, ride: Int, line: [Candidate], rides: [Demand]) -> Boo
   line.get(driver) is some(candidate)
     and rides.get(ride) is some(demand)
     and candidate.suits(demand)
+}
+
+spec fn has_pass(driver: Int, ride: Int, line: [Candidate], rides: [Demand]) -> Bool {
+  line.get(driver) is some(candidate)
+    and rides.get(ride) is some(demand)
+    and candidate.has_pass_for(demand)
 }
 
 // Whether the ride is urgent, or the reserve is full without its vehicle.
@@ -125,7 +134,7 @@ pub spec fn is_allowed(pairing: Pairing, line: [Candidate], rides: [Demand]) -> 
     and rides.get(pairing.ride) is some(ride)
     and candidate.vehicle.can_serve(ride.needs)
     and not ride.refused_by.has(candidate.id)
-    and (candidate.has_pass or not pairing.by_pass)
+    and (candidate.has_pass_for(ride) or not pairing.by_pass)
 }
 
 // Whether the skip names an offer to someone further back, and its reason fits that offer.
@@ -198,9 +207,11 @@ pub spec fn gives_passes_turns(
 ) -> Bool {
   every at, pairing in pairings {
     if allows_pass(at, pairings.map(each => each.by_pass), policy, owed_before)
-        and line.get(pairing.driver)?.has_pass == false {
-      every holder, candidate in line {
-        if candidate.has_pass { is_excused(holder, pairing, pairings, line, rides, policy) }
+        and not has_pass(pairing.driver, pairing.ride, line, rides) {
+      every holder in 0..line.size {
+        if has_pass(holder, pairing.ride, line, rides) {
+          is_excused(holder, pairing, pairings, line, rides, policy)
+        }
       }
     }
   }

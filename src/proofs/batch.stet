@@ -79,8 +79,9 @@ spec fn is_out_of_reach(driver: Int, pairing: Pairing, matching: Matching) -> Bo
 }
 
 spec fn misses_no_holder(pairing: Pairing, matching: Matching) -> Bool {
-  matching.line.get(pairing.driver)?.has_pass == true or every holder, candidate in matching.line {
-    if candidate.has_pass { is_out_of_reach(holder, pairing, matching) }
+  (line, demands) = (matching.line, matching.demands)
+  has_pass(pairing.driver, pairing.ride, line, demands) or every holder in 0..line.size {
+    if has_pass(holder, pairing.ride, line, demands) { is_out_of_reach(holder, pairing, matching) }
   }
 }
 

@@ -21,7 +21,10 @@ spec fn View.shows_line(self) -> Bool {
       @before.drivers.get(id) is some(driver)
         and driver.ride is none
         and @line[at].id == id
-        and @line[at].has_pass == @after.passes.has(id)
+        and @line[at].pass_expires == match @after.passes.get(id) {
+          some(pass) if driver.arrived < pass.expires => pass.expires
+          else => none
+        }
         and @line[at].vehicle == driver.vehicle
         and @line[at].may_be_held
           == (max(@now - driver.arrived, 0s) < @before.policy.max_driver_hold)
@@ -40,6 +43,7 @@ spec fn View.shows_requests(self) -> Bool {
       @before.rides.get(id) is some(ride)
         and ride.driver is none
         and @demands[at].needs == ride.needs
+        and @demands[at].requested == ride.requested
         and identical(@demands[at].refused_by, ride.refused_by)
         and @demands[at].priority
           == if ride.can_wait(@before.policy, @now) { :ordinary } else { :urgent }
@@ -211,7 +215,7 @@ proof fn keeps_the_order(view: View) {
   require view.is_faithful()
   require every pairing in pairings {
     every other in 0..view.line.size {
-      if batch.has_precedence(other, pairing, view.line) {
+      if batch.has_precedence(other, pairing, view.line, view.demands) {
         batch.is_excused(other, pairing, pairings, view.line, view.demands, before.policy)
       }
     }
@@ -220,7 +224,7 @@ proof fn keeps_the_order(view: View) {
   claim every offer in view.offers {
     every id, driver in after.drivers {
       if before.can_pair(id, offer.request) and driver.place < after.drivers[offer.driver].place {
-        (offer.pass is not none and not after.passes.has(id))
+        (offer.pass is not none and not after.has_pass_for(id, offer.request))
           or was_spoken_for(id, offer, before, after, view.ids, view.now)
       }
     }
@@ -240,9 +244,9 @@ proof fn gives_passes_turns(view: View) {
 
   claim every at, offer in view.offers {
     if batch.allows_pass(at, marks(view.offers), before.policy, before.owed_to_line)
-        and not after.passes.has(offer.driver) {
+        and not after.has_pass_for(offer.driver, offer.request) {
       every id, _ in after.passes {
-        if before.can_pair(id, offer.request) {
+        if before.can_pair(id, offer.request) and after.has_pass_for(id, offer.request) {
           was_spoken_for(id, offer, before, after, view.ids, view.now)
         }
       }
