@@ -73,6 +73,64 @@ test "a wrong vehicle and a refusal are each explained in their own words" with 
   })
 }
 
+test "every notice and open request is printed, and a driver is reserved from their arrival"
+    with scenarios {
+  input = lines([
+    `{"type":"arrive","at":"2027-01-07T08:00:00Z","driver":"ann","vehicle":"large"}`,
+    `{"type":"arrive","at":"2027-01-07T08:00:01Z","driver":"bob","vehicle":"accessible"}`,
+    `{"type":"arrive","at":"2027-01-07T08:00:02Z","driver":"cy","vehicle":"standard"}`,
+    `{"type":"request","at":"2027-01-07T09:29:00Z","request":"r1","needs":"standard"}`,
+    `{"type":"request","at":"2027-01-07T09:29:00Z","request":"r2","needs":"standard"}`,
+    `{"type":"request","at":"2027-01-07T09:29:00Z","request":"r3","needs":"standard"}`,
+    `{"type":"dispatch","at":"2027-01-07T09:29:59Z"}`,
+    `{"type":"dispatch","at":"2027-01-07T09:30:00Z"}`,
+  ])
+  reserved = `"request":"r1","went_first":"cy","reason":"reserved",`
+    + `"message":"Your vehicle is being saved for a rider who needs a large or accessible one."}`
+  stdout = lines([
+    `{"type":"offer","request":"r1","driver":"cy"}`,
+    `{"type":"skipped","driver":"ann",` + reserved,
+    `{"type":"skipped","driver":"bob",` + reserved,
+    `{"type":"dispatched","unserved":["r2","r3"]}`,
+    `{"type":"offer","request":"r2","driver":"ann"}`,
+    `{"type":"dispatched","unserved":["r3"]}`,
+  ])
+  with_tool(() => {
+    expect run_command("", input: input) == CommandResult { stdout }
+  })
+}
+
+test "just the short trips earn passes, and each has its own number" with scenarios {
+  up_to_the_trip = lines([
+    `{"type":"arrive","at":"2027-01-07T08:00:00Z","driver":"ann","vehicle":"standard"}`,
+    `{"type":"request","at":"2027-01-07T08:00:00Z","request":"r1","needs":"standard"}`,
+    `{"type":"dispatch","at":"2027-01-07T08:00:00Z"}`,
+    `{"type":"accept","driver":"ann","request":"r1"}`,
+  ])
+  finish = `"type":"finish","at":"2027-01-07T08:15:00Z","driver":"ann","request":"r1"`
+  var input = ""
+  for seconds in [600, 601, 0] {
+    input += "{up_to_the_trip}\{{finish},\"trip_seconds\":{seconds}}\n"
+  }
+
+  offered =
+    lines([`{"type":"offer","request":"r1","driver":"ann"}`, `{"type":"dispatched","unserved":[]}`])
+  stdout = lines([
+    offered + `{"type":"pass","driver":"ann","pass":1,"expires":"2027-01-07T09:15:00Z"}`,
+    offered + offered + `{"type":"pass","driver":"ann","pass":2,"expires":"2027-01-07T09:15:00Z"}`,
+  ])
+  with_tool(() => {
+    expect run_command("", input: input) == CommandResult { stdout }
+  })
+}
+
+test "an event with a field that would be ignored is rejected" {
+  var queue = Queue()
+  event = `{"type":"request","at":"2027-01-07T08:00:00Z","request":"r1","needs":"large"`
+  expect not protocol.handle(edit queue, event + `,"accessible":true}`, 1, _ => {})
+  expect protocol.handle(edit queue, event + `}`, 2, _ => {})
+}
+
 test "a bad event is rejected by its line number, and the rest carry on" with scenarios {
   input = lines([`{"type":"dispatch"}`, "", `{"type":"leave","driver":"ann"}`, `{"type":"line"}`])
   stdout = lines([
