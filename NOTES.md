@@ -4,9 +4,18 @@
 - **Does a canceled ride use up a return pass?** SPEC.md says that a pass is used at most once, and
   also that a cancellation restores the driver's place. Here a cancellation undoes the offer, so the
   driver keeps the pass, with its first expiry. A pass can thus bring a second offer, but never a
-  second trip.
+  second trip. The pass's turn isn't given back, so the driver waits for the next one. The
+  alternatives are to spend the pass, or to restore its turn too.
 - **Does a pass have to last until the driver is back, or until the offer?** Here, until the offer.
   A driver whose pass expires in the line keeps the ordinary place that they got on arrival.
+- **Should the reserve prefer a `large_accessible` vehicle to a plainer one?** Here it doesn't. If
+  the line is one of those and then an `accessible` one, a rider who needs an accessible vehicle
+  gets the first, and nothing is left for a large party. Sending the second would keep both sorts
+  covered, but make the first driver wait longer.
+- **Should a dispatch with an unlikely date be rejected?** Here none is. One that's dated far ahead
+  by mistake takes away every pass for good. One that's dated too early can use a pass that other
+  drivers' or riders' events show to have expired. The alternative is a limit on how far the times
+  may differ, which could also reject the first dispatch after a quiet night.
 
 ## Rules that must always hold
 1. I hold one place in the line and at most one offer, however many ride types I serve, and nobody
@@ -23,8 +32,9 @@
 - Each call's time is taken as given. A pass no longer counts at the very moment that it expires.
   Once a dispatch has been dated that late, an earlier time doesn't bring it back. A dispatch that's
   dated before an arrival or a request counts that wait as 0.
-- A pass is for its holder's next offer. It's spent even if they reached the front without it, though
-  that counts as an ordinary offer. A driver who leaves while holding no offer keeps their pass.
+- A pass is for its holder's next offer. It's spent even if they reached the front without it,
+  though that counts as an ordinary offer. A driver who leaves while holding no offer keeps their
+  pass.
 - A trip that was won by a pass earns a new one if it's short too.
 - One pass rate covers all ride types. It counts offers, even those later refused or canceled. The
   first pass needn't wait for a turn, and unused turns don't add up.
@@ -40,4 +50,6 @@
   again.
 - In one batch, a skipped driver hears each reason once, about the first ride that it applied to. A
   driver who gets an offer in that batch gets no notice.
+- The command prints an expiry that's after the year 9999 as the end of that year, since RFC 3339
+  has no later time.
 - Ids are compared exactly. A request's id may be used again once it's canceled or finished.

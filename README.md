@@ -54,12 +54,13 @@ It reads one JSON event a line, and answers each as it comes. The [demo](demo/mo
 | `line` | | `line`, with the waiting `drivers` from the front |
 
 An event that's malformed or doesn't fit changes nothing, and gets a `rejected` reply. The command
-carries on, and exits with 1 at the end. It exits with 2 if it can't use its options or files.
+carries on, and exits with 1 at the end. It exits with 2 if it can't use its options or files, and
+with 101 if it can't write its output.
 
 ## The library
-To use it in your own Stet project, run `stet add DIR local/airport` there, where DIR is this folder.
-[airport.stet](airport.stet) lists what you can import. A `Queue` has a method for each event above.
-It's kept in memory and reads no clock, so replaying the same events rebuilds it.
+To use it in your own Stet project, run `stet add DIR local/airport` there, where DIR is this
+folder. [airport.stet](airport.stet) lists what you can import. A `Queue` has a method for each
+event above. It's kept in memory and reads no clock, so replaying the same events rebuilds it.
 
 ```stet
 import local/airport { DriverId, Policy, Queue, RequestId }
@@ -115,7 +116,8 @@ after the dispatch, its holder's arrival and the ride's request.
 
 **Passes**
 - Just a short trip earns a pass. It's gone for good once its holder finishes a trip, refuses an
-  offer or walks away from one, or it has expired by a dispatch's time. Nothing else takes it away.
+  offer or walks away from one, or it has expired by a dispatch's time. Nothing else takes it away,
+  so a pass whose rider cancels can bring another offer.
 
 **Notices**
 - A driver gets a notice if, and only if, they're left waiting while someone behind them gets an
@@ -140,4 +142,6 @@ The command, its JSON, the policy's defaults and the words of each reason are te
 Nothing about them is proved.
 
 A batch takes time in proportion to its drivers times its requests: about 15 ms for 2,000 drivers
-and 500 requests, and 2 s for 10,000 of each.
+and 500 requests, and 2 s for 10,000 of each. Each place in the reserve costs about as much as a
+request. Refusals of the open requests add to that: 400 drivers who keep refusing 400 requests take
+up to 0.4 s a batch.
